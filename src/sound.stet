@@ -1,0 +1,76 @@
+// A call is a fan of rays, whose tips make an arc. Each ray travels and is reflected by itself.
+import ./faces { Vector, center_of, first_face, tile_size }
+import ./fjord { Fjord }
+import ./grid { Compass, Tile }
+
+// How far a ray travels in a tick, during which it loses 1 of its strength.
+const speed = tile_size / 2
+
+// A call spreads this many degrees to each side of its aim.
+const spread = 15
+
+// With this many, the gaps in the widest arc are too narrow for a goat to stand in.
+const rays_per_degree = 3
+
+// Degrees clockwise from north.
+pub type Bearing = Int where 0 <= it < 360
+
+pub type Strength = Int where it >= 1
+
+pub data Ray { position: Vector, velocity: Vector, strength: Strength, reflections: Size = 0 }
+
+pub fn Ray.new(from: Tile, degrees: F64, strength: Strength) -> Ray {
+  angle = degrees.to_radians()
+  velocity = Vector { x: share_of_speed(angle.sin()), y: share_of_speed(-angle.cos()) }
+  Ray { position: center_of(from), velocity, strength }
+}
+
+fn share_of_speed(share: F64) -> Int {
+  (F64(speed) * share).round().to_int() else panic("a ray's angle is a finite number")
+}
+
+pub fn arc(from: Tile, aim: Bearing, strength: Strength) -> List<Ray> {
+  List.filled_by(2 * spread * rays_per_degree + 1, i => {
+    Ray.new(from, F64(aim - spread) + F64(i) / F64(rays_per_degree), strength)
+  })
+}
+
+// The way that a listener has to turn to face this ray.
+pub fn Ray.comes_from(self) -> Compass { Compass.nearest(-@velocity.x, -@velocity.y) }
+
+// Returns the ray a tick later, or none if it has died away or left the map.
+pub fn Ray.advanced(self, fjord: Fjord) -> Ray? {
+  // A ray never holds its strength, so no echo rings for ever.
+  claim if result is some(next) { next.strength < @strength }
+
+  // Either it flies straight on, or it's reflected and loses at least a quarter of its strength.
+  claim if result is some(next) {
+    if first_face(fjord, @position, @position.plus(@velocity)) is none {
+      next == Ray { ..self, position: @position.plus(@velocity), strength: @strength - 1 }
+    } else {
+      next.reflections == @reflections + 1 and 4 * next.strength <= 3 * @strength
+    }
+  }
+
+  if fjord.at(@position.tile()) is :beyond { return none }
+
+  ahead = @position.plus(@velocity)
+  strength = try Strength.of(@strength - 1)
+  face = first_face(fjord, @position, ahead) else return Ray { ..self, position: ahead, strength }
+
+  // In a corner, the rebound would end in another face. The ray waits, and meets that one next.
+  rebound = face.mirror_point(ahead)
+  Ray {
+    position: if first_face(fjord, @position, rebound) is none { rebound } else { @position },
+    velocity: face.mirror_velocity(@velocity),
+    strength: try Strength.of(strength * 3 / 4),
+    reflections: @reflections + 1,
+  }
+}
+
+// Returns the ray as it is now, and after each tick until it's gone.
+pub fn Ray.course(self, fjord: Fjord) -> List<Ray> {
+  var course: List<Ray> = [self]
+  while course[course.size - 1].advanced(fjord) is some(next) { course.push(next) }
+  course
+}

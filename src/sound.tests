@@ -1,0 +1,112 @@
+import ./fjord { find_mark }
+
+const hall = """
+  ########◣~
+  #◤......◥#
+  #........#
+  #...::...#
+  #~~~~~~~~#
+  #◣~~~~~~◢#
+  ####~~####
+  """
+
+fn course_in_hall(x: Int, y: Int, degrees: F64) -> List<Ray> {
+  Ray.new(Tile { x, y }, degrees, 100).course(Fjord.new(hall))
+}
+
+fn first_echo(course: [Ray]) -> Ray {
+  course.first_where(ray => ray.reflections == 1) else panic("there's no echo")
+}
+
+test "a ray crosses water, ravines and ledges at half a tile a tick" {
+  ray = course_in_hall(4, 5, 0.0)[8]
+  expect ray.position.tile() == Tile { x: 4, y: 1 } and ray.comes_from() == :south
+  expect ray.strength == 92 and ray.reflections == 0
+}
+
+test "a flat face sends a ray back, a quarter weaker" {
+  echo = first_echo(course_in_hall(4, 5, 0.0))
+  expect echo.comes_from() == :north and echo.strength == 67
+}
+
+test "a ray leaves a flat face at the angle at which it came" {
+  expect first_echo(course_in_hall(3, 4, 30.0)).velocity == Vector { x: 256, y: 443 }
+}
+
+test "a slanted face turns a ray through a right angle" {
+  expect first_echo(course_in_hall(1, 4, 0.0)).comes_from() == :west
+  expect first_echo(course_in_hall(8, 4, 0.0)).comes_from() == :east
+  expect first_echo(course_in_hall(4, 5, 90.0)).comes_from() == :south
+  expect first_echo(course_in_hall(4, 5, 270.0)).comes_from() == :south
+}
+
+test "a ray that leaves the map is lost" { expect course_in_hall(4, 5, 180.0).size == 4 }
+
+test "a ray dies away" {
+  expect Ray.new(Tile { x: 1, y: 4 }, 90.0, 3).course(Fjord.new(hall)).map(ray => ray.strength)
+    == [3, 2, 1]
+}
+
+test "an arc spreads evenly about its aim" {
+  rays = arc(Tile { x: 0, y: 0 }, 0, 100)
+  expect rays[0].velocity == Vector { x: -133, y: -495 }
+  expect rays[rays.size / 2].velocity == Vector { x: 0, y: -512 }
+  expect rays[rays.size - 1].velocity == Vector { x: 133, y: -495 }
+}
+
+test "no call leaks from a cave whose rocks only touch at their tips" {
+  cave = """
+    AAA#AAA
+    AA◤~◥AA
+    A#~~~#A
+    #~~@~~#
+    A#~~~◢A
+    AA#~#AA
+    AAA#AAA
+    """
+  fjord = Fjord.new(cave)
+  for ray in arc(find_mark(cave, '@') else panic("no boat"), 15 * each(0..24), 1000) {
+    for later in ray.course(fjord) { expect not is_beyond_cave(fjord, later.position) }
+  }
+}
+
+// A point on a tile's edge also belongs to the tile on the other side.
+fn is_beyond_cave(fjord: Fjord, point: Vector) -> Bool {
+  nudges = [(0, 0), (-1, 0), (0, -1), (-1, -1)]
+  nudges.all(((x, y)) => fjord.at(point.plus(Vector { x, y }).tile()) is :ledge | :beyond)
+}
+
+// This looks at the terrain alone, and knows nothing about faces.
+fn is_inside_rock(fjord: Fjord, point: Vector) -> Bool {
+  (x, y) = (point.x.floor_mod(1024), point.y.floor_mod(1024))
+  x > 0 and y > 0 and match fjord.at(point.tile()) {
+    :rock => true
+    :slant(:northwest) => x + y > 1024
+    :slant(:southeast) => x + y < 1024
+    :slant(:northeast) => x < y
+    :slant(:southwest) => x > y
+    else => false
+  }
+}
+
+test "among any rocks, a ray stays out of them and weakens at each turn" (
+  picks: [u8; 25],
+  aim: Bearing,
+) {
+  marks = "~~~#◢◣◤◥".char_list()
+  var map = ""
+  for i, pick in picks {
+    map.push_char(if i == 12 { '@' } else { marks[pick % marks.size] })
+    if i % 5 == 4 { map.push('\n') }
+  }
+
+  fjord = Fjord.new(map)
+  for ray in arc(Tile { x: 2, y: 2 }, aim, 200) {
+    course = ray.course(fjord)
+    for i in 1..course.size {
+      (before, after) = (course[i - 1], course[i])
+      expect not is_inside_rock(fjord, after.position)
+      expect after.velocity == before.velocity or 4 * after.strength <= 3 * before.strength
+    }
+  }
+}
