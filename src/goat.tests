@@ -1,0 +1,56 @@
+const shelf = """
+  ...:.
+  ...:.
+  ~~~~~
+  """
+
+const start = Tile { x: 1, y: 1 }
+
+// `degrees` is the way that the ray is going.
+fn ray(degrees: F64, strength: Strength) -> Ray { Ray.new(start, degrees, strength) }
+
+fn goat_that_heard(rays: [(Size, Ray)]) -> Goat {
+  var goat = Goat.new(:astrid, start)
+  for (tick, heard) in rays { goat.listen([heard], tick) }
+  goat
+}
+
+fn tile_after(take goat: Goat, steps: Int) -> Tile {
+  for _ in 0..steps { goat.walk(Fjord.new(shelf)) }
+  goat.tile
+}
+
+test "a goat stands still while a call is only on the next tile" {
+  goat = goat_that_heard([(0, Ray.new(Tile { x: 2, y: 1 }, 270.0, 100))])
+  expect goat.lure() is none and tile_after(goat, 3) == start
+}
+
+test "a goat walks toward where a call came from" {
+  expect tile_after(goat_that_heard([(0, ray(90.0, 5))]), 1) == Tile { x: 0, y: 1 }
+  expect tile_after(goat_that_heard([(0, ray(225.0, 5))]), 1) == Tile { x: 2, y: 0 }
+}
+
+test "the strongest arrival wins, whether it came first or last" {
+  expect goat_that_heard([(0, ray(90.0, 9)), (5, ray(180.0, 8))]).lure()?.from == :west
+  expect goat_that_heard([(0, ray(90.0, 8)), (5, ray(180.0, 9))]).lure()?.from == :north
+}
+
+test "of two that are equally strong, the later wins" {
+  expect goat_that_heard([(0, ray(90.0, 9)), (1, ray(180.0, 9))]).lure()?.from == :north
+  expect goat_that_heard([(0, ray(180.0, 9)), (1, ray(90.0, 9))]).lure()?.from == :west
+}
+
+test "once a strong call is forgotten, a weaker one that came later takes over" {
+  var goat = goat_that_heard([(0, ray(90.0, 90)), (20, ray(180.0, 8))])
+  goat.listen([], 74)
+  expect goat.lure()?.from == :west
+  goat.listen([], 75)
+  expect goat.lure()?.from == :north
+  goat.listen([], 95)
+  expect goat.lure() is none
+}
+
+test "a goat stops at the edge of a ravine, and doesn't slide along one" {
+  expect tile_after(goat_that_heard([(0, ray(270.0, 5))]), 9) == Tile { x: 2, y: 1 }
+  expect tile_after(goat_that_heard([(0, ray(each(0.0, 45.0, 315.0), 5))]), 9) == start
+}
