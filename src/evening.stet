@@ -1,0 +1,118 @@
+// One evening's play: the boat, the voice, the calls that are in the air, and the coming dusk.
+import ./fjord { Fjord, find_mark }
+import ./goat { Goat, Name }
+import ./grid { Compass, Tile }
+import ./herd { Herd, has_responded }
+import ./sound { Bearing, Ray, Strength }
+
+pub const ticks_per_second = 25
+
+const stroke_ticks = 3
+
+// A pause between calls, so that a key that's held down doesn't use up the voice at once.
+const breath_ticks = 15
+
+const turn_degrees = 15
+
+pub data Level { title: Text, hint: Text, voice: Size, daylight_seconds: Size, map: Text }
+
+pub table Call | cost: Size | strength: Strength {
+  shout        | 3          | 120
+  murmur       | 1          | 50
+}
+
+pub type Turn = left | right
+
+pub type Ending = all_home | dark | voiceless
+
+pub type Evening {
+  pub readonly herd: Herd,
+  pub readonly boat: Tile,
+  pub readonly aim: Bearing = 0,
+  pub readonly rays: List<Ray> = [],
+  pub readonly calls: List<Call> = [],
+  pub readonly voice: Size,
+  pub readonly full_voice: Size,
+  // These count ticks since the evening began.
+  pub readonly now: Size = 0,
+  pub readonly dark_at: Size,
+  next_stroke_at: Size = 0,
+  next_call_at: Size = 0,
+  wanted_stroke: Compass? = none,
+}
+  // Voice goes only on calls that were sent.
+  claim @voice + @calls.sum(call => call.cost) == @full_voice
+  claim @herd.fjord.at(@boat) is :water
+
+pub fn Evening.new(level: Level) -> Evening {
+  claim result.voice == level.voice and result.rays.is_empty()
+
+  goats = Name.all.filter_map(name => {
+    find_mark(level.map, name.initial).map(tile => Goat.new(name, tile))
+  })
+
+  herd = Herd.new(Fjord.new(level.map), goats)
+  boat = find_mark(level.map, '@') else panic("every map has a boat")
+  if herd.fjord.at(boat) is not :water { panic("a boat's mark stands for water") }
+
+  dark_at = level.daylight_seconds * ticks_per_second
+  Evening { herd, boat, voice: level.voice, full_voice: level.voice, dark_at }
+}
+
+// Returns none while there's still something to play for. The last call gets to do its work.
+pub fn Evening.ending(self) -> Ending? {
+  if @herd.is_all_home() { return :all_home }
+  if @now >= @dark_at { return :dark }
+  if @voice == 0 and @rays.is_empty() and not @herd.is_stirring() { return :voiceless }
+  none
+}
+
+// The stroke is taken as soon as the oars are ready.
+pub fn Evening.row(edit self, way: Compass) { @wanted_stroke = way }
+
+pub fn Evening.turn(edit self, turn: Turn) {
+  @aim = (@aim + if turn is :right { turn_degrees } else { -turn_degrees }).floor_mod(360)
+}
+
+pub fn Evening.can_call(self, call: Call) -> Bool {
+  @ending() is none and @now >= @next_call_at and @voice >= call.cost
+}
+
+pub fn Evening.call(edit self, call: Call) {
+  claim @herd == old @herd
+  claim if (old self).can_call(call) {
+    @calls == old @calls + [call] and @rays == old @rays + sound.arc(@boat, @aim, call.strength)
+  } else {
+    self == old self
+  }
+
+  if not @can_call(call) { return }
+  @voice -= call.cost
+  @calls.push(call)
+  @rays.append(sound.arc(@boat, @aim, call.strength))
+  @next_call_at = @now + breath_ticks
+}
+
+pub fn Evening.tick(edit self) {
+  claim @voice == old @voice and @herd.goats.size == old @herd.goats.size
+
+  // The tally doesn't change once the evening is over.
+  claim if (old self).ending() is not none { self == old self }
+
+  // Until then, the goats respond to the calls where those now are.
+  claim if (old self).ending() is none {
+    @now == old @now + 1 and every i, goat in @herd.goats {
+      has_responded(@herd.fjord, (old @herd).goats[i], goat, @rays, @now)
+    }
+  }
+
+  if @ending() is not none { return }
+  @now += 1
+  @rays = @rays.filter_map(ray => ray.advanced(@herd.fjord))
+  @herd.advance(@rays, @now)
+
+  if @now >= @next_stroke_at and @wanted_stroke.take() is some(way) {
+    if @herd.fjord.at(@boat.toward(way)) is :water { @boat = @boat.toward(way) }
+    @next_stroke_at = @now + stroke_ticks
+  }
+}

@@ -1,0 +1,115 @@
+const shore = """
+  ...A...
+  .......
+  ...=...
+  ~~~~~~~
+  ~~~@~~#
+  """
+
+// The pen is on the far side of the goat, and the wall behind it.
+const wall = """
+  #########
+  ..===....
+  .........
+  ...A.....
+  .........
+  ~~~~~~~~~
+  @~~~~~~~~
+  """
+
+fn evening_on(map: Str, voice: Size = 10) -> Evening {
+  Evening.new(Level { title: "", hint: "", voice, daylight_seconds: 20, map })
+}
+
+fn Evening.wait(edit self, ticks: Int) {
+  for _ in 0..ticks { @tick() }
+}
+
+test "a goat hears nothing until the call has traveled to it" {
+  var evening = evening_on(shore)
+  evening.call(:shout)
+  evening.wait(7)
+  expect evening.herd.goats[0].lure() is none
+  evening.wait(1)
+  expect evening.herd.goats[0].lure()?.from == :south
+}
+
+test "a call brings a goat home, and that ends the evening" {
+  var evening = evening_on(shore)
+  evening.call(:shout)
+  evening.wait(100)
+  expect evening.ending() == :all_home and evening.now == 30 and evening.voice == 7
+}
+
+test "an echo leads a goat away from the boat" {
+  var evening = evening_on(wall)
+  evening.turn(:right)
+  evening.call(:shout)
+  evening.wait(100)
+  expect evening.ending() == :all_home and evening.herd.goats[0].lure()?.is_echo == true
+}
+
+test "a call that also hits the goat directly drowns its own echo" {
+  var evening = evening_on(wall)
+  for _ in 0..2 { evening.turn(:right) }
+  evening.call(:shout)
+  evening.wait(60)
+  expect evening.herd.goats[0].tile == Tile { x: 2, y: 4 }
+}
+
+test "a rock keeps a call from a goat" {
+  var evening = evening_on("..A..\n..#..\n=~~~~\n~~@~~")
+  evening.call(:shout)
+  evening.wait(100)
+  expect evening.herd.goats[0].tile == Tile { x: 2, y: 0 }
+}
+
+test "it gets dark" {
+  var evening = evening_on(shore)
+  evening.wait(499)
+  expect evening.ending() is none
+  evening.wait(1)
+  evening.call(:shout)
+  expect evening.ending() == :dark and evening.voice == 10
+}
+
+test "a call needs a breath, and enough voice" {
+  var evening = evening_on(wall, voice: 5)
+  for _ in 0..6 { evening.turn(:left) }
+  evening.call(:shout)
+  evening.wait(14)
+  evening.call(:murmur)
+  evening.wait(1)
+  evening.call(:shout)
+  expect evening.calls == [:shout]
+  evening.call(:murmur)
+  expect evening.voice == 1 and evening.aim == 270
+}
+
+test "the last of the voice can still bring a goat home" {
+  var evening = evening_on(shore, voice: 1)
+  evening.call(:murmur)
+  evening.wait(100)
+  expect evening.ending() == :all_home
+}
+
+test "with no voice, the evening ends once everything is still" {
+  var evening = evening_on(shore, voice: 1)
+  for _ in 0..6 { evening.turn(:left) }
+  evening.call(:murmur)
+  expect evening.ending() is none
+  evening.wait(20)
+  expect evening.ending() == :voiceless
+}
+
+test "rowing takes time, and stops at the shore, a rock or the edge of the map" {
+  (way, x, y) = each((Compass.north, 3, 3), (Compass.east, 5, 4), (Compass.west, 0, 4))
+  var evening = evening_on(shore)
+  for tick in 1..=30 {
+    evening.row(way)
+    evening.tick()
+    if tick == 3 { expect evening.boat == Tile { x: 3, y: 4 }.toward(way) }
+  }
+
+  expect evening.boat == Tile { x, y }
+}
