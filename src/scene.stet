@@ -1,0 +1,160 @@
+// Draws an evening on the map: the scenery, and then the aim, the calls, the goats and the boat.
+import extra/tui { Frame, Style }
+import ./evening { Call, Evening, ticks_per_second }
+import ./faces { Vector, tile_size }
+import ./goat { Arrival, Goat }
+import ./grid { Compass, Tile }
+import ./levels { map_height, map_width }
+import ./scenery { Patch, Percent, Rgb }
+import ./sound { Ray }
+
+pub const direct_color = Rgb(255, 230, 110)
+pub const echo_color = Rgb(255, 150, 230)
+const white = Rgb(255, 255, 255)
+
+// A braille character has two columns of four dots. This has each one's bit, by row and column.
+const dot_bits: [[u32; 2]; 4] = [[0x01, 0x08], [0x02, 0x10], [0x04, 0x20], [0x40, 0x80]]
+const blank_braille: u32 = 0x2800
+const dot_size = tile_size / 4
+
+pub table arrow(way: Compass) -> Str {
+  :north     => "↑"
+  :northeast => "↗"
+  :east      => "→"
+  :southeast => "↘"
+  :south     => "↓"
+  :southwest => "↙"
+  :west      => "←"
+  :northwest => "↖"
+}
+
+pub fn lure_color(arrival: Arrival) -> Rgb {
+  if arrival.is_echo { echo_color } else { direct_color }
+}
+
+pub fn draw(edit frame: Frame, game: Evening) {
+  for y in 0..map_height {
+    for x in 0..map_width {
+      patch = patch_at(game, Tile { x, y })
+      frame.put(2 * x, y, patch.marks, Style {
+        color: patch.ink.color(),
+        background: patch.paper.color(),
+      })
+    }
+  }
+
+  if game.ending() is none { draw_aim(edit frame, game) }
+  draw_calls(edit frame, game)
+  draw_goats(edit frame, game)
+  draw_on_tile(edit frame, game, game.boat, "🚣", white)
+}
+
+// The light fades in steps, so that most frames leave the scenery as it was.
+fn patch_at(game: Evening, tile: Tile) -> Patch {
+  dusk = Percent(game.now * 20 / game.dark_at * 5)
+  scenery.patch_at(game.herd.fjord, tile, game.now / ticks_per_second, dusk)
+}
+
+fn draw_on_tile(edit frame: Frame, game: Evening, tile: Tile, marks: Str, ink: Rgb) {
+  style = Style { color: ink.color(), background: patch_at(game, tile).paper.color(), bold: true }
+  frame.put(2 * tile.x, tile.y, marks, style)
+}
+
+fn cell_of(point: Vector) -> (Int, Int) { (point.x.floor_div(tile_size / 2), point.tile().y) }
+
+// Draws in the cell that has this point, unless that would nick the outline of the rock.
+fn draw_in_air(
+  edit frame: Frame,
+  game: Evening,
+  point: Vector,
+  mark: Str,
+  ink: Rgb,
+  glow: Percent,
+) {
+  if game.herd.fjord.at(point.tile()) is :rock | :slant(_) | :beyond { return }
+  paper = patch_at(game, point.tile()).paper
+  (column, row) = cell_of(point)
+  frame.put(column, row, mark, Style {
+    color: paper.mixed(ink, glow).color(),
+    background: paper.color(),
+  })
+}
+
+// Dots show where the middle of a shout would go, as far as the end of its first echo. Fainter ones
+// show its sides, so that the player can tell which goats would hear it directly.
+fn draw_aim(edit frame: Frame, game: Evening) {
+  rays = sound.arc(game.boat, game.aim, Call.shout.strength)
+  for side in [rays[0], rays[rays.size - 1]] {
+    for i, ray in side.course(game.herd.fjord) {
+      if ray.reflections == 0 and i % 3 == 0 {
+        draw_in_air(edit frame, game, ray.position, "·", white, 55)
+      }
+    }
+  }
+
+  for i, ray in rays[rays.size / 2].course(game.herd.fjord) {
+    if ray.reflections <= 1 and i % 3 == 0 {
+      draw_in_air(edit frame, game, ray.position, "•", ray_color(ray), 65)
+    }
+  }
+}
+
+fn ray_color(ray: Ray) -> Rgb {
+  if ray.reflections > 0 { echo_color } else { direct_color }
+}
+
+// Each ray is a braille dot. A cell has only one color, so its strongest ray chooses that.
+fn draw_calls(edit frame: Frame, game: Evening) {
+  var cells = Map<(Int, Int), (u32, Ray)>()
+  for ray in game.rays {
+    edit cell = cells.get_or_insert(cell_of(ray.position), (blank_braille, ray))
+    dot_row = ray.position.y.floor_div(dot_size).floor_mod(4)
+    cell.0 |= dot_bits[dot_row][ray.position.x.floor_div(dot_size).floor_mod(2)]
+    if ray.strength > cell.1.strength { cell.1 = ray }
+  }
+
+  for _, (code, ray) in cells {
+    dots = Char.of(code) else panic("every set of dots is a character")
+    draw_in_air(
+      edit frame,
+      game,
+      ray.position,
+      "{dots}",
+      ray_color(ray),
+      min(50 + ray.strength, 100),
+    )
+  }
+}
+
+fn draw_goats(edit frame: Frame, game: Evening) {
+  fjord = game.herd.fjord
+  strays = game.herd.goats.filter(goat => fjord.at(goat.tile) is not :pen)
+  for stray in strays {
+    draw_label(edit frame, game, stray, strays.count(other => other.tile == stray.tile))
+  }
+
+  for stray in strays { draw_on_tile(edit frame, game, stray.tile, "🐐", white) }
+
+  // Goats that are home each get a stall, so that they can be counted at a glance.
+  var stalls = List<Tile>()
+  for y, row in fjord.rows {
+    for x, terrain in row {
+      if terrain is :pen { stalls.push(Tile { x, y }) }
+    }
+  }
+
+  for stall in stalls.first_items(game.herd.home.size) {
+    draw_on_tile(edit frame, game, stall, "🐐", white)
+  }
+}
+
+// Above a goat are its initial, or the number of goats on its tile, and the way it wants to go.
+fn draw_label(edit frame: Frame, game: Evening, stray: Goat, crowd: Int) {
+  who = if crowd > 1 { "{crowd}" } else { "{stray.name.initial}" }
+  above = stray.tile.toward(:north)
+  match stray.lure() {
+    some(arrival) =>
+      draw_on_tile(edit frame, game, above, "{who}{arrow(arrival.from)}", lure_color(arrival))
+    none => draw_on_tile(edit frame, game, above, "{who} ", white)
+  }
+}
