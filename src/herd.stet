@@ -28,10 +28,11 @@ pub fn Herd.new(take fjord: Fjord, take goats: List<Goat>) -> Herd {
 
 pub fn Herd.is_all_home(self) -> Bool { @home.size == @goats.size }
 
+// Returns the goats that aren't home yet.
+pub fn Herd.strays(self) -> List<Goat> { @goats.filter(goat => @fjord.at(goat.tile) is not :pen) }
+
 // Whether any goat that's still out has a call in mind.
-pub fn Herd.is_stirring(self) -> Bool {
-  @goats.any(goat => @fjord.at(goat.tile) is not :pen and goat.lure() is not none)
-}
+pub fn Herd.is_stirring(self) -> Bool { @strays().any(goat => goat.lure() is not none) }
 
 // What one tick does to a goat. One that's home stays as it is.
 pub spec fn has_responded(fjord: Fjord, before: Goat, after: Goat, rays: [Ray], now: Int) -> Bool {

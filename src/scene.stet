@@ -127,8 +127,7 @@ fn draw_calls(edit frame: Frame, game: Evening) {
 }
 
 fn draw_goats(edit frame: Frame, game: Evening) {
-  fjord = game.herd.fjord
-  strays = game.herd.goats.filter(goat => fjord.at(goat.tile) is not :pen)
+  strays = game.herd.strays()
   for stray in strays {
     draw_label(edit frame, game, stray, strays.count(other => other.tile == stray.tile))
   }
@@ -137,7 +136,7 @@ fn draw_goats(edit frame: Frame, game: Evening) {
 
   // Goats that are home each get a stall, so that they can be counted at a glance.
   var stalls = List<Tile>()
-  for y, row in fjord.rows {
+  for y, row in game.herd.fjord.rows {
     for x, terrain in row {
       if terrain is :pen { stalls.push(Tile { x, y }) }
     }

@@ -2,11 +2,12 @@
 import extra/term_ui as ui
 import extra/tui { Key, Run, Style }
 import ./app { App }
-import ./evening { Evening, ticks_per_second }
+import ./evening { Ending, Evening, ticks_per_second }
 import ./goat { Goat }
 import ./grid { Compass }
 import ./levels
 import ./scene
+import ./tally
 
 // The map has one line above it and three below.
 const screen_columns = 2 * levels.map_width
@@ -52,8 +53,25 @@ fn play_screen(edit app: App) {
     ("q", "quit"),
   ])
 
+  if app.game.ending() is some(ending) { return tally_dialog(edit app, ending) }
   play(edit app.game)
   if ui.is_pressed(:char('r')) { app.restart() }
+}
+
+// This appears by itself, so it ignores the keys for rowing and calling, which may still be held.
+fn tally_dialog(edit app: App, ending: Ending) {
+  ui.dialog("tally", "The evening's tally", width: :fixed(52), () => {
+    ui.column(gap: 1, padding: (2, 1), () => {
+      ui.label(tally.headline(ending), style: Style { bold: true })
+      ui.text(tally.goat_lines(app.game).join("\n"))
+      ui.text(tally.totals(app.game).join("\n"))
+      key_line([("enter", "next evening"), ("r", "try again"), ("q", "quit")])
+    })
+
+    if ui.is_pressed(:enter) { app.next_evening() }
+    if ui.is_pressed(:char('r')) { app.restart() }
+    if ui.is_pressed(:char('q')) { ui.quit() }
+  })
 }
 
 fn play(edit game: Evening) {

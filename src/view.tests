@@ -77,3 +77,28 @@ test "a screen of any size can be drawn, and q quits it" (columns: u8, rows: u8)
   player.press("q")
   expect player.session.has_quit()
 }
+
+fn Player.wait_for_dark(edit self) {
+  while @app.game.ending() is none { @app.game.tick() }
+  _ = @screen()
+}
+
+test "the tally stays up until the player chooses what's next" {
+  var player = Player.new()
+  player.wait_for_dark()
+  player.press(" sad{left}", 5)
+  screen = player.screen()
+  expect screen.contains("Night has fallen") and screen.contains("Bruse is still on the ledges")
+  expect screen.contains("Voice left: 30 of 30") and not screen.contains("…")
+}
+
+test "from the tally, r tries again, Enter goes on and q quits" {
+  (key, title) = each(("r", "1. Home Water"), ("\r", "2. The Answering Wall"))
+  var player = Player.new()
+  player.wait_for_dark()
+  player.press(key)
+  expect player.screen().contains(title) and player.app.game.now == 0
+  player.wait_for_dark()
+  player.press("q")
+  expect player.session.has_quit()
+}

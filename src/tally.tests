@@ -1,0 +1,11 @@
+import ./evening { Level }
+
+test "the tally names each goat once, and gives the voice that's left" {
+  map = "..C.A\n..B..\n..=..\n~~~~~\n~~@~~"
+  var game = Evening.new(Level { title: "", hint: "", voice: 10, daylight_seconds: 5, map })
+  game.call(:shout)
+  while game.ending() is none { game.tick() }
+  expect goat_lines(game)
+    == ["✓ Bruse is in the pen", "✓ Clover is in the pen", "✗ Astrid is still on the ledges"]
+  expect totals(game) == ["Goats home: 2 of 3", "Voice left: 7 of 10, after 1 call"]
+}
