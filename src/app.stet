@@ -1,16 +1,33 @@
-// Which evening is being played. This module knows nothing about the terminal.
+// Which evening is being played, and whether it's running. This module knows nothing about the
+// terminal.
 import ./evening { Evening, Level }
 import ./levels
 
-pub data App { level_index: Size, game: Evening }
+pub type Stage = choosing | playing | paused
 
-pub fn App.new() -> App { App { level_index: 0, game: Evening.new(levels.all[0]) } }
+// While the player is choosing, `game` is the selected evening, which hasn't begun.
+pub data App { stage: Stage, level_index: Size, game: Evening }
+
+pub fn App.new() -> App {
+  App { stage: :choosing, level_index: 0, game: Evening.new(levels.all[0]) }
+}
 
 pub fn App.level(self) -> Level { levels.all[@level_index] }
 
-pub fn App.restart(edit self) { @game = Evening.new(@level()) }
+pub fn App.choose(edit self, level_index: Size) {
+  self = App { stage: :choosing, level_index, game: Evening.new(levels.all[level_index]) }
+}
 
+pub fn App.start(edit self) {
+  @game = Evening.new(@level())
+  @stage = :playing
+}
+
+pub fn App.is_last_evening(self) -> Bool { @level_index == levels.all.size - 1 }
+
+// After the last one, the player gets the menu.
 pub fn App.next_evening(edit self) {
-  @level_index = (@level_index + 1) % levels.all.size
-  @restart()
+  if @is_last_evening() { return @choose(0) }
+  @level_index += 1
+  @start()
 }

@@ -15,6 +15,14 @@ const screen_rows = levels.map_height + 4
 
 const gauge_columns = 12
 
+const introduction = """
+  Dusk is coming, and the goats are out on the ledges. Call them into the fenced pen from your boat.
+
+  A goat walks toward the loudest call that it has heard in the last three seconds, and stops at a cliff's edge. Rock sends a call back weaker, so aim past a goat and let the echo lead it.
+
+  A shout costs 3 voice and carries far. A murmur costs 1.
+  """
+
 const rowing_keys: List<(Key, Compass)> = [
   (:up, :north),
   (:right, :east),
@@ -32,30 +40,57 @@ pub fn show(edit app: App) {
       )
     } else {
       margin = ((columns - screen_columns) / 2, (rows - screen_rows) / 2)
-      ui.column(padding: margin, () => play_screen(edit app))
+      ui.column(padding: margin, () => screen(edit app))
     }
   })
 
   if ui.is_pressed(:char('q')) { ui.quit() }
 }
 
-fn play_screen(edit app: App) {
+fn screen(edit app: App) {
   status_line(app)
   ui.canvas(height: :fixed(levels.map_height), (edit frame) => scene.draw(edit frame, app.game))
   ui.styled_text(app.game.herd.goats.map(goat => goat_status(app.game, goat)), wraps: false)
   ui.label(app.level().hint, style: Style { italic: true })
-  key_line([
-    ("←↑↓→", "row"),
-    ("a d", "aim"),
-    ("space", "shout"),
-    ("s", "murmur"),
-    ("r", "restart"),
-    ("q", "quit"),
-  ])
 
-  if app.game.ending() is some(ending) { return tally_dialog(edit app, ending) }
-  play(edit app.game)
-  if ui.is_pressed(:char('r')) { app.restart() }
+  match app.stage {
+    :choosing => menu_dialog(edit app)
+    :paused => pause_controls(edit app)
+    :playing => {
+      if app.game.ending() is some(ending) {
+        tally_dialog(edit app, ending)
+      } else {
+        play_controls(edit app)
+      }
+    }
+  }
+}
+
+fn menu_dialog(edit app: App) {
+  ui.dialog("menu", "Calling the Goats Home", width: :fixed(66), () => {
+    ui.column(gap: 1, padding: (2, 1), () => {
+      ui.text(introduction)
+      chosen = ui.list(
+        "evenings",
+        levels.all.size,
+        app.level_index,
+        height: :fixed(levels.all.size),
+        i => ui.label(" {i + 1}. {levels.all[i].title}"),
+      )
+      if chosen != app.level_index { app.choose(chosen) }
+      key_line([("↑↓", "choose an evening"), ("enter", "push off"), ("q", "quit")])
+    })
+
+    if ui.is_pressed(:enter) { app.start() }
+    if ui.is_pressed(:char('q')) { ui.quit() }
+  })
+}
+
+fn pause_controls(edit app: App) {
+  key_line([("Paused.", ""), ("p", "go on"), ("r", "restart"), ("m", "menu"), ("q", "quit")])
+  if ui.is_pressed(:char('p')) { app.stage = :playing }
+  if ui.is_pressed(:char('r')) { app.start() }
+  if ui.is_pressed(:char('m')) { app.choose(app.level_index) }
 }
 
 // This appears by itself, so it ignores the keys for rowing and calling, which may still be held.
@@ -65,16 +100,29 @@ fn tally_dialog(edit app: App, ending: Ending) {
       ui.label(tally.headline(ending), style: Style { bold: true })
       ui.text(tally.goat_lines(app.game).join("\n"))
       ui.text(tally.totals(app.game).join("\n"))
-      key_line([("enter", "next evening"), ("r", "try again"), ("q", "quit")])
+      next = if app.is_last_evening() { "finish" } else { "next evening" }
+      key_line([("enter", next), ("r", "again"), ("m", "menu"), ("q", "quit")])
     })
 
     if ui.is_pressed(:enter) { app.next_evening() }
-    if ui.is_pressed(:char('r')) { app.restart() }
+    if ui.is_pressed(:char('r')) { app.start() }
+    if ui.is_pressed(:char('m')) { app.choose(app.level_index) }
     if ui.is_pressed(:char('q')) { ui.quit() }
   })
 }
 
-fn play(edit game: Evening) {
+fn play_controls(edit app: App) {
+  key_line([
+    ("←↑↓→", "row"),
+    ("a d", "aim"),
+    ("space", "shout"),
+    ("s", "murmur"),
+    ("p", "pause, restart or menu"),
+    ("q", "quit"),
+  ])
+  if ui.is_pressed(:char('p')) { app.stage = :paused }
+
+  edit game = app.game
   if ui.every("tick", 1s / ticks_per_second) { game.tick() }
   for (key, way) in rowing_keys {
     if ui.is_pressed(key) { game.row(way) }

@@ -8,9 +8,16 @@ const left = "\x1b[D"
 
 type Player { app: App, session: ui.Session }
 
-fn Player.new() -> Player {
+fn Player.at_menu() -> Player {
   var player = Player { app: App.new(), session: ui.Session.new((80, 24)) }
   _ = player.screen()
+  player
+}
+
+// This one has just begun the first evening.
+fn Player.new() -> Player {
+  var player = Player.at_menu()
+  player.press("\r")
   player
 }
 
@@ -46,12 +53,12 @@ test "the arrows row" {
   expect player.app.game.boat == Tile { x, y }
 }
 
-test "a and d aim, s murmurs, and r starts the evening again" {
+test "a and d aim, s murmurs, and r starts a paused evening again" {
   var player = Player.new()
   player.press("ddas")
   expect player.app.game.aim == 15 and player.app.game.calls == [:murmur]
-  player.press("r")
-  expect player.app.game == App.new().game
+  player.press("pr")
+  expect player.app.game == App.new().game and player.app.stage == :playing
 }
 
 test "a goat at a cliff's edge is said to stop" {
@@ -101,4 +108,49 @@ test "from the tally, r tries again, Enter goes on and q quits" {
   player.wait_for_dark()
   player.press("q")
   expect player.session.has_quit()
+}
+
+test "the menu explains the game, and no light is lost until an evening is chosen" {
+  index = each(0..levels.all.size)
+  var player = Player.at_menu()
+  player.press(down.repeat(index), 5)
+  expect player.screen().contains("A murmur costs 1.") and player.app.game.now == 0
+  player.press("\r", 5)
+  expect player.app.level_index == index and player.app.game.now == 5
+  expect player.screen().contains(levels.all[index].hint) and not player.screen().contains("…")
+}
+
+test "nothing happens during a pause" {
+  var player = Player.new()
+  player.press(" p")
+  game = player.app.game
+  player.press("sd{left}", 10)
+  expect player.app.game == game and player.screen().contains("Paused")
+  player.press("p", 3)
+  expect player.app.game.now == 3
+}
+
+test "the menu comes after the last evening, or at m" {
+  var player = Player.at_menu()
+  player.press("{down.repeat(4)}\r")
+  keys = each("pm", "m", "\r")
+  if keys != "pm" { player.wait_for_dark() }
+  player.press(keys)
+  expect player.app.stage == :choosing and player.app.game.now == 0
+}
+
+test "whatever is pressed, the goats that are counted home are those in the pen" (
+  choices: List<u8>,
+) {
+  keys = [up, down, left, right, "a", "d", " ", " ", "s", "p", "r", "m", "\r"]
+  var player = Player.new()
+  for choice in choices.first_items(30) {
+    player.press(keys[choice % keys.size])
+    if player.app.stage is :playing {
+      for _ in 0..choice { player.app.game.tick() }
+    }
+
+    herd = player.app.game.herd
+    expect herd.home.size + herd.strays().size == herd.goats.size
+  }
 }

@@ -26,7 +26,9 @@ fn main() {
   :started(child) = exec.start(program, options) else panic("it didn't start")
   terminal = Exec.stream(child, :input) else panic("it has no terminal")
   var screen = tui.Pane.new(80, 24, 0)
-  wait_for(terminal, edit screen, "Astrid grazes")
+  wait_for(terminal, edit screen, "Calling the Goats Home")
+  terminal.add("\r".bytes)
+  wait_for(terminal, edit screen, "murmur  p pause")
   terminal.add(" ".bytes)
   wait_for(terminal, edit screen, "Astrid ↓ call")
   terminal.add("q".bytes)
