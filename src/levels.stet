@@ -18,8 +18,8 @@ const home_water = Level {
     #####◤...◥#◤.......◥#####◤......◥#######
     ####◤............................◥######
     ###◤..............................◥#####
-    ##◤...............A.............::.◥####
-    #◤...::......................C...::.◥###
+    ##◤.............................::.◥####
+    #◤...::...........A..........C...::.◥###
     #...:::..........................:::..##
     #..:::.....B......................::..##
     #..::..............................:..◥#

@@ -85,18 +85,27 @@ fn draw_in_air(
 fn draw_aim(edit frame: Frame, game: Evening) {
   rays = sound.arc(game.boat, game.aim, Call.shout.strength)
   for side in [rays[0], rays[rays.size - 1]] {
-    for i, ray in side.course(game.herd.fjord) {
-      if ray.reflections == 0 and i % 3 == 0 {
-        draw_in_air(edit frame, game, ray.position, "·", white, 55)
-      }
+    for ray in aim_dots(game, side, 0) {
+      draw_in_air(edit frame, game, ray.position, "·", white, 55)
     }
   }
 
-  for i, ray in rays[rays.size / 2].course(game.herd.fjord) {
-    if ray.reflections <= 1 and i % 3 == 0 {
-      draw_in_air(edit frame, game, ray.position, "•", ray_color(ray), 65)
-    }
+  // Where an echo comes back the same way, the direct call is drawn over it.
+  for ray in reverse aim_dots(game, rays[rays.size / 2], 1) {
+    draw_in_air(edit frame, game, ray.position, "•", ray_color(ray), 80)
   }
+}
+
+// There are none on a cliff, where a dot would look like a gap.
+fn aim_dots(game: Evening, start: Ray, max_reflections: Int) -> List<Ray> {
+  fjord = game.herd.fjord
+  start.course(fjord)
+    .chunks(3)
+    .map(part => part[0])
+    .filter(
+      ray => ray.reflections <= max_reflections
+        and not scenery.shows_cliff(fjord, ray.position.tile())
+    )
 }
 
 fn ray_color(ray: Ray) -> Rgb {

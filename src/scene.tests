@@ -21,7 +21,7 @@ fn rows_with_calls(game: Evening) -> List<Int> {
 test "the boat and each goat are drawn on their rows" {
   lines = picture(Evening.new(levels.all[0])).text().lines()
   expect lines[16].contains("🚣")
-  expect lines[4].contains("A") and lines[5].contains("🐐")
+  expect lines[5].contains("A") and lines[6].contains("🐐")
   expect lines.sum(line => line.count("🐐")) == 3
 }
 
@@ -36,8 +36,13 @@ test "a goat's label shows where it's going" {
 }
 
 test "a goat that's home is still drawn once" {
-  var game = after_shout(0, 100)
-  game.call(:shout)
-  for _ in 0..100 { game.tick() }
+  game = after_shout(0, 100)
   expect game.herd.home == [0] and picture(game).text().count("🐐") == 3
+}
+
+test "the aim is dotted, and leaves the cliffs whole" {
+  var game = Evening.new(levels.all[0])
+  cliffs = picture(game).text().count("▀")
+  for _ in 0..each(1..8) { game.turn(:right) }
+  expect picture(game).text().contains("•") and picture(game).text().count("▀") == cliffs
 }

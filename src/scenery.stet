@@ -18,9 +18,9 @@ pub fn Rgb.mixed(self, other: Rgb, share: Percent) -> Rgb {
 
 fn mix(from: Int, to: Int, share: Percent) -> u8 { u8((from * (100 - share) + to * share) / 100) }
 
-const night = Rgb(22, 14, 52)
+const night = Rgb(10, 14, 44)
 const stone = Rgb(168, 158, 150)
-const cliff = Rgb(140, 98, 66)
+const cliff = Rgb(150, 100, 40)
 
 // Two cells of marks, in `ink` on `paper`.
 pub data Patch { marks: Text, ink: Rgb, paper: Rgb }
@@ -28,15 +28,18 @@ pub data Patch { marks: Text, ink: Rgb, paper: Rgb }
 // `swell` counts up slowly, and moves the waves. The land stays visible even at a `dusk` of 100.
 pub fn patch_at(fjord: Fjord, tile: Tile, swell: Int, dusk: Percent) -> Patch {
   Patch { marks, ink, paper } = sunlit_patch(fjord, tile, swell)
-  Patch { marks, ink: ink.mixed(night, dusk * 2 / 5), paper: paper.mixed(night, dusk * 3 / 5) }
+  Patch { marks, ink: ink.mixed(night, dusk * 2 / 5), paper: paper.mixed(night, dusk / 2) }
+}
+
+// The cliff below a ledge is drawn on the tile to its south.
+pub fn shows_cliff(fjord: Fjord, tile: Tile) -> Bool {
+  fjord.at(tile) is :water | :ravine and fjord.has_footing(tile.toward(:north))
 }
 
 fn sunlit_patch(fjord: Fjord, tile: Tile, swell: Int) -> Patch {
   terrain = fjord.at(tile)
   paper = ground_color(terrain)
-  if terrain is :water | :ravine and fjord.has_footing(tile.toward(:north)) {
-    return Patch { marks: "▀▀", ink: cliff, paper }
-  }
+  if shows_cliff(fjord, tile) { return Patch { marks: "▀▀", ink: cliff, paper } }
 
   match terrain {
     :water => Patch { marks: waves(tile, swell), ink: Rgb(80, 140, 190), paper }
@@ -53,9 +56,10 @@ fn sunlit_patch(fjord: Fjord, tile: Tile, swell: Int) -> Patch {
   }
 }
 
+// These are far enough from gray to keep their hues on a terminal that has 256 colors.
 table ground_color(terrain: Terrain) -> Rgb {
   :water                        => Rgb(20, 70, 125)
-  :ledge                        => Rgb(58, 108, 52)
+  :ledge                        => Rgb(36, 112, 30)
   :pen                          => Rgb(140, 100, 45)
   :ravine                       => Rgb(16, 12, 16)
   :rock or :slant(_) or :beyond => Rgb(104, 98, 100)
