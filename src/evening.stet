@@ -106,6 +106,13 @@ pub fn Evening.tick(edit self) {
     }
   }
 
+  // No sound comes from nowhere: each ray is one from before, a tick later.
+  claim if (old self).ending() is none {
+    every ray in @rays {
+      any earlier in old @rays { earlier.advanced(@herd.fjord) == some(ray) }
+    }
+  }
+
   if @ending() is not none { return }
   @now += 1
   @rays = @rays.filter_map(ray => ray.advanced(@herd.fjord))

@@ -54,6 +54,15 @@ pub fn Fjord.has_footing(self, tile: Tile) -> Bool { @at(tile) is :ledge | :pen 
 // Whether a goat can take this step. It can cut a corner, but it won't leap diagonally between two
 // ledges that only touch at their tips.
 pub fn Fjord.can_walk(self, from: Tile, way: Compass) -> Bool {
+  claim if result { @at(from.toward(way)) is :ledge | :pen }
+
+  // Nothing but an edge bars a straight step.
+  claim if (way.dx == 0 or way.dy == 0)
+      and @at(from) is :ledge
+      and @at(from.toward(way)) is :ledge | :pen {
+    result
+  }
+
   to = from.toward(way)
   @has_footing(to)
     and (@has_footing(Tile { x: to.x, y: from.y }) or @has_footing(Tile { x: from.x, y: to.y }))

@@ -31,6 +31,7 @@ fn main() {
   wait_for(terminal, edit screen, "murmur  p pause")
   terminal.add(" ".bytes)
   wait_for(terminal, edit screen, "Astrid ↓ call")
+  wait_for(terminal, edit screen, "Astrid home")
   terminal.add("q".bytes)
 
   // Read to the end, since it can't end while the terminal's buffer is full.
