@@ -12,3 +12,16 @@
 5. Each goat that reaches the pen is counted home exactly once, and no other goat is.
 6. Voice goes only on calls that were sent, and I can't spend more than I have.
 7. Every evening can be won before dark, with the voice that it gives me.
+
+## Other rules that a player would notice
+- A call spreads 15 degrees to each side of its aim, and each key turns the aim by 15 degrees.
+- Sound travels 12.5 tiles a second, and weakens as it goes. With nothing in the way, a shout carries 60 tiles and a murmur 25. What leaves the map is lost.
+- Only rock reflects or blocks a call. It passes over ravines, the cliffs below the ledges, the pen and the goats.
+- A goat takes a step every 0.6 seconds, in one of eight directions. If that step is barred, it stands, and doesn't slide along the edge.
+- A goat can cut a corner, but won't leap between two ledges that only touch at their tips.
+- Goats can share a tile, and the label above them then shows how many there are.
+- The pen can be entered from any side.
+- A call within 0.6 seconds of the last one, or one that costs more voice than is left, isn't sent and costs nothing.
+- When the voice runs out, the evening goes on until the last echo has died and the goats have forgotten it.
+- Time stops during a pause, and while the terminal is too small.
+- Any evening can be chosen from the menu, and Enter at the tally goes on to the next, whether or not this one was won. Nothing is saved.
