@@ -1,4 +1,5 @@
 import ./evening { Call, Evening }
+import ./goat { Arrival, Goat, Name }
 import ./grid { Compass, Tile }
 
 // Row to this column and row, aim this way, and call.
@@ -75,4 +76,69 @@ test "no goat moves in an evening without a call" {
   goats = game.herd.goats
   while game.ending() is none { game.tick() }
   expect game.ending() == :dark and game.herd.goats == goats
+}
+
+// Shouts at these ticks, from where the boat starts, and stops at the tick `until`.
+fn shouts(level: Level, aim: Int, ticks: [Int], until: Int = 300) -> Evening {
+  var game = Evening.new(level)
+  while game.aim != aim { game.turn(:right) }
+  for tick in 0..until {
+    if ticks.has(tick) { game.call(:shout) }
+    game.tick()
+  }
+
+  game
+}
+
+fn Evening.goat(self, name: Name) -> Goat {
+  @herd.goats.first_where(goat => goat.name == name) else panic("that goat isn't in this evening")
+}
+
+fn Evening.ends_on(self, name: Name, x: Int, y: Int) -> Bool {
+  @rays.is_empty() and not @herd.is_stirring() and @goat(name).tile == Tile { x, y }
+}
+
+test "one shout moves a goat at its next stride" {
+  expect shouts(home_water, 45, [0], until: 29).goat(:clover).tile == Tile { x: 29, y: 6 }
+  expect shouts(home_water, 45, [0], until: 30).goat(:clover).tile == Tile { x: 28, y: 7 }
+  expect shouts(home_water, 45, [0]).ends_on(:clover, 26, 9)
+}
+
+test "a second shout keeps a goat coming, even if they meet as it steps" {
+  ticks = [0, each(37, 38, 39)]
+  expect shouts(home_water, 45, ticks, until: 110).goat(:clover).lure()?.is_echo == false
+
+  game = shouts(home_water, 45, ticks)
+  expect game.ends_on(:clover, 25, 10) and game.voice == 24
+}
+
+test "a goat hears a shout that it steps straight into" {
+  astrid = shouts(home_water, 0, [0, 28], until: 45).goat(:astrid)
+  expect astrid.tile == Tile { x: 18, y: 8 }
+  expect astrid.lure() == Arrival { from: :south, strength: 103, is_echo: false, tick: 45 }
+  expect shouts(home_water, 0, [0, 28], until: 89).herd.home.is_empty()
+  expect shouts(home_water, 0, [0, 28], until: each(90, 300)).herd.home == [0]
+}
+
+test "a goat hears a shout that it steps into diagonally" {
+  expect shouts(home_water, 315, [0, 46]).ends_on(:bruse, 12, 9)
+}
+
+test "a shout that a goat steps into drowns its own echo" {
+  expect shouts(answering_wall, 15, [0, 30], until: 110).goat(:astrid).lure()?.is_echo == false
+
+  game = shouts(answering_wall, 15, [0, 30])
+  expect game.ends_on(:astrid, 17, 10)
+  expect game.herd.home.map(index => game.herd.goats[index].name) == [:clover]
+}
+
+// At tick 135 the echo lies across her way, with no ray on the tile she leaves or the one she
+// takes.
+test "a goat hears an echo that it meets at the corner between two tiles" {
+  expect shouts(hidden_pasture, 285, [0, 85], until: 134).goat(:astrid).tile == Tile { x: 8, y: 7 }
+
+  astrid = shouts(hidden_pasture, 285, [0, 85], until: 135).goat(:astrid)
+  expect astrid.tile == Tile { x: 7, y: 8 }
+  expect astrid.memory.has(Arrival { from: :west, strength: 49, is_echo: true, tick: 135 })
+  expect shouts(hidden_pasture, 285, [0, 85]).ends_on(:astrid, 3, 8)
 }
