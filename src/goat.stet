@@ -1,7 +1,8 @@
 // What a goat hears, what it remembers, and where that makes it walk.
+import ./faces { center_of }
 import ./fjord { Fjord }
 import ./grid { Compass, Tile }
-import ./sound { Ray, Strength }
+import ./sound { Ray, Strength, ray_reach }
 
 pub const memory_ticks = 75
 
@@ -28,33 +29,39 @@ pub fn Goat.new(name: Name, tile: Tile) -> Goat {
   Goat { name, tile, memory: [] }
 }
 
-spec fn is_made_by(arrival: Arrival, ray: Ray, tile: Tile, now: Int) -> Bool {
-  ray.position.tile() == tile
-    and arrival.from == ray.comes_from()
-    and arrival.strength == ray.strength
-    and arrival.tick == now
+// A goat meets the rays on the tile that it leaves, on the one that it takes, and at the point
+// halfway between. For a goat that stands, `from` and `to` are the same.
+spec fn is_met(ray: Ray, from: Tile, to: Tile) -> Bool {
+  dx = ray.position.x - (center_of(from).x + center_of(to).x) / 2
+  dy = ray.position.y - (center_of(from).y + center_of(to).y) / 2
+  ray.position.tile() == from or ray.position.tile() == to or dx.abs() + dy.abs() <= ray_reach
 }
 
-// The goat remembers just the recent arrivals that it knew before, and the rays that are on its
-// tile.
-pub spec fn has_listened(before: Goat, memory: [Arrival], rays: [Ray], now: Int) -> Bool {
+pub spec fn is_made_by(arrival: Arrival, ray: Ray, now: Int) -> Bool {
+  arrival.from == ray.comes_from() and arrival.strength == ray.strength and arrival.tick == now
+}
+
+// The goat remembers just the recent arrivals that it knew before, and the rays that it met on its
+// way to `to`.
+pub spec fn has_listened(before: Goat, to: Tile, memory: [Arrival], rays: [Ray], now: Int) -> Bool {
   (every arrival in memory {
-    (before.memory.has(arrival) and now - arrival.tick < memory_ticks)
-      or any ray in rays { is_made_by(arrival, ray, before.tile, now) }
+    (before.memory.has(arrival) and now - arrival.tick < memory_ticks) or any ray in rays {
+      is_met(ray, before.tile, to) and is_made_by(arrival, ray, now)
+    }
   })
     and (every arrival in before.memory {
       if now - arrival.tick < memory_ticks { memory.has(arrival) }
     })
     and (every ray in rays {
-      if ray.position.tile() == before.tile {
-        any arrival in memory { is_made_by(arrival, ray, before.tile, now) }
+      if is_met(ray, before.tile, to) {
+        any arrival in memory { is_made_by(arrival, ray, now) }
       }
     })
 }
 
 pub fn Goat.listen(edit self, rays: [Ray], now: Size) {
   claim @name == old @name and @tile == old @tile
-  claim has_listened(old self, @memory, rays, now)
+  claim has_listened(old self, @tile, @memory, rays, now)
 
   @memory.retain(arrival => now - arrival.tick < memory_ticks)
   for ray in rays {

@@ -1,6 +1,6 @@
 // All of a fjord's goats, and the count of those that are home.
 import ./fjord { Fjord }
-import ./goat { Goat, has_followed, has_listened }
+import ./goat { Arrival, Goat, has_followed, has_listened, is_made_by }
 import ./sound { Ray }
 
 // Goats listen at every tick, and take a step once in this many.
@@ -38,9 +38,13 @@ pub fn Herd.is_stirring(self) -> Bool { @strays().any(goat => goat.lure() is not
 pub spec fn has_responded(fjord: Fjord, before: Goat, after: Goat, rays: [Ray], now: Int) -> Bool {
   if fjord.at(before.tile) is :pen { return after == before }
   after.name == before.name
-    and has_listened(before, after.memory, rays, now)
+    and has_listened(before, after.tile, after.memory, rays, now)
     and if now % stride_ticks == 0 {
-      has_followed(fjord, before.tile, after.tile, after.memory)
+      // It chose its step by what it had heard before it moved.
+      any heard: List<Arrival> {
+        has_listened(before, before.tile, heard, rays, now)
+          and has_followed(fjord, before.tile, after.tile, heard)
+      }
     } else {
       after.tile == before.tile
     }
@@ -54,6 +58,15 @@ pub fn Herd.advance(edit self, rays: [Ray], now: Size) {
   claim every i, goat in old @goats {
     if goat.memory.is_empty() and not rays.any(ray => ray.position.tile() == goat.tile) {
       @goats[i].tile == goat.tile
+    }
+  }
+
+  // No ray shares a tile with a goat that's still out, and goes unheard.
+  claim every goat in @goats {
+    every ray in rays {
+      if @fjord.at(goat.tile) is not :pen and ray.position.tile() == goat.tile {
+        any arrival in goat.memory { is_made_by(arrival, ray, now) }
+      }
     }
   }
 

@@ -12,6 +12,9 @@ const spread = 15
 // With this many, the gaps in the widest arc are too narrow for a goat to stand in.
 const rays_per_degree = 3
 
+// Along x and y together, every point of an arc is at least this near to one of its rays.
+pub const ray_reach = tile_size / 3
+
 // Degrees clockwise from north.
 pub type Bearing = Int where 0 <= it < 360
 

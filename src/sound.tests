@@ -1,3 +1,4 @@
+import ./evening { Call }
 import ./fjord { find_mark }
 
 const hall = """
@@ -52,6 +53,15 @@ test "an arc spreads evenly about its aim" {
   expect rays[0].velocity == Vector { x: -133, y: -495 }
   expect rays[rays.size / 2].velocity == Vector { x: 0, y: -512 }
   expect rays[rays.size - 1].velocity == Vector { x: 133, y: -495 }
+}
+
+test "even as a shout dies, no point between two of its rays is beyond their reach" {
+  rays = arc(Tile { x: 0, y: 0 }, 15 * each(0..24), Call.shout.strength)
+  for i in 1..rays.size {
+    (left, right) = (rays[i - 1].velocity, rays[i].velocity)
+    gap = ((left.x - right.x).abs() + (left.y - right.y).abs()) * Call.shout.strength
+    expect gap <= 2 * ray_reach
+  }
 }
 
 test "no call leaks from a cave whose rocks only touch at their tips" {
