@@ -13,6 +13,11 @@ pub fn center_of(tile: Tile) -> Vector {
   Vector { x: tile.x * tile_size + tile_size / 2, y: tile.y * tile_size + tile_size / 2 }
 }
 
+// Returns the middle of one of a tile's sides, or for a diagonal direction, its corner.
+pub fn edge_of(tile: Tile, way: Compass) -> Vector {
+  center_of(tile).plus(Vector { x: way.dx * tile_size / 2, y: way.dy * tile_size / 2 })
+}
+
 pub fn Vector.tile(self) -> Tile {
   Tile { x: @x.floor_div(tile_size), y: @y.floor_div(tile_size) }
 }
@@ -41,13 +46,11 @@ fn faces_of(fjord: Fjord, tile: Tile) -> List<Face> {
   terrain = fjord.at(tile)
   if terrain is not :rock | :slant(_) { return [] }
 
-  center = center_of(tile)
   var faces = List<Face>()
-  if terrain is :slant(looks) { faces.push(Face { middle: center, looks }) }
+  if terrain is :slant(looks) { faces.push(Face { middle: center_of(tile), looks }) }
   for side in [Compass.north, Compass.east, Compass.south, Compass.west] {
     if is_walled(terrain, side) and not is_walled(fjord.at(tile.toward(side)), side.opposite()) {
-      offset = Vector { x: side.dx * tile_size / 2, y: side.dy * tile_size / 2 }
-      faces.push(Face { middle: center.plus(offset), looks: side })
+      faces.push(Face { middle: edge_of(tile, side), looks: side })
     }
   }
 

@@ -1,5 +1,5 @@
 // What a goat hears, what it remembers, and where that makes it walk.
-import ./faces { center_of }
+import ./faces { center_of, edge_of }
 import ./fjord { Fjord }
 import ./grid { Compass, Tile }
 import ./sound { Ray, Strength, ray_reach }
@@ -65,11 +65,13 @@ pub fn Goat.listen(edit self, rays: [Ray], now: Size) {
 
   @memory.retain(arrival => now - arrival.tick < memory_ticks)
   for ray in rays {
-    if ray.position.tile() == @tile {
-      is_echo = ray.reflections > 0
-      @memory.push(Arrival { from: ray.comes_from(), strength: ray.strength, is_echo, tick: now })
-    }
+    if ray.position.tile() == @tile { @hear(ray, now) }
   }
+}
+
+fn Goat.hear(edit self, ray: Ray, now: Size) {
+  is_echo = ray.reflections > 0
+  @memory.push(Arrival { from: ray.comes_from(), strength: ray.strength, is_echo, tick: now })
 }
 
 spec fn is_strongest(arrival: Arrival, memory: [Arrival]) -> Bool {
@@ -93,15 +95,45 @@ pub spec fn has_followed(fjord: Fjord, from: Tile, to: Tile, memory: [Arrival]) 
   }
 }
 
-pub fn Goat.walk(edit self, fjord: Fjord) {
-  claim @name == old @name and @memory == old @memory
-  claim has_followed(fjord, old @tile, @tile, @memory)
+// Takes a step, and hears the rays that it meets beyond the tile where it has just listened. They
+// would be behind it by the next tick.
+pub fn Goat.walk(edit self, fjord: Fjord, rays: [Ray], now: Size) {
+  claim @name == old @name
+  claim has_followed(fjord, old @tile, @tile, old @memory)
 
   // Whatever it hears, it never goes over an edge, or jumps across one.
   claim @tile == old @tile or fjord.at(@tile) is :ledge | :pen
   claim (@tile.x - old @tile.x).abs() <= 1 and (@tile.y - old @tile.y).abs() <= 1
 
-  if @lure() is some(arrival) and fjord.can_walk(@tile, arrival.from) {
-    @tile = @tile.toward(arrival.from)
+  // It adds to its memory just what it meets, and so nothing if it stands.
+  claim if @tile == old @tile { @memory == old @memory }
+  claim every arrival in old @memory { @memory.has(arrival) }
+  claim every arrival in @memory {
+    (old @memory).has(arrival) or any ray in rays {
+      is_met(ray, old @tile, @tile) and is_made_by(arrival, ray, now)
+    }
   }
+
+  claim every ray in rays {
+    if is_met(ray, old @tile, @tile) and ray.position.tile() != old @tile {
+      any arrival in @memory { is_made_by(arrival, ray, now) }
+    }
+  }
+
+  way = @lure()?.from else return
+  if not fjord.can_walk(@tile, way) { return }
+
+  from = @tile
+  @tile = from.toward(way)
+  for ray in rays {
+    if is_stepped_into(ray, from, way) { @hear(ray, now) }
+  }
+}
+
+// A diagonal step goes through a corner, which an arc can cross with no ray on either tile.
+fn is_stepped_into(ray: Ray, from: Tile, way: Compass) -> Bool {
+  claim result == (is_met(ray, from, from.toward(way)) and ray.position.tile() != from)
+
+  tile = ray.position.tile()
+  tile == from.toward(way) or (tile != from and ray.is_near(edge_of(from, way)))
 }

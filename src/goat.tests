@@ -1,3 +1,5 @@
+import ./faces { Vector }
+
 const shelf = """
   ...:.
   ...:.
@@ -16,7 +18,7 @@ fn goat_that_heard(rays: [(Size, Ray)]) -> Goat {
 }
 
 fn tile_after(take goat: Goat, steps: Int) -> Tile {
-  for _ in 0..steps { goat.walk(Fjord.new(shelf)) }
+  for _ in 0..steps { goat.walk(Fjord.new(shelf), [], 0) }
   goat.tile
 }
 
@@ -53,4 +55,34 @@ test "once a strong call is forgotten, a weaker one that came later takes over" 
 test "a goat stops at the edge of a ravine, and doesn't slide along one" {
   expect tile_after(goat_that_heard([(0, ray(270.0, 5))]), 9) == Tile { x: 2, y: 1 }
   expect tile_after(goat_that_heard([(0, ray(each(0.0, 45.0, 315.0), 5))]), 9) == start
+}
+
+// The goat has heard a weak ray that goes this way, and steps toward it at tick 15.
+fn goat_that_stepped(degrees: F64, met: Ray) -> Goat {
+  var goat = goat_that_heard([(0, ray(degrees, 5))])
+  goat.walk(Fjord.new(shelf), [met], 15)
+  goat
+}
+
+test "what a goat meets during a step steers only its later steps, for three seconds" {
+  north = Tile { x: 1, y: 0 }
+  var goat = goat_that_stepped(180.0, Ray.new(north, 90.0, 50))
+  expect goat.tile == north and tile_after(goat, 1) == Tile { x: 0, y: 0 }
+  goat.listen([], 89)
+  expect goat.lure() == Arrival { from: :west, strength: 50, is_echo: false, tick: 15 }
+  goat.listen([], 90)
+  expect goat.lure() is none
+}
+
+test "a goat whose step is barred hears nothing from the tile ahead" {
+  goat = goat_that_stepped(0.0, Ray.new(Tile { x: 1, y: 2 }, 0.0, 50))
+  expect goat.tile == start and goat.memory.size == 1
+}
+
+test "a goat that cuts a corner hears a ray at the corner, but not one farther off" {
+  (offset, strength) =
+    each((-512, 5), (-171, 5), (-170, 50), (-1, 50), (1, 50), (170, 50), (171, 5))
+  position = Vector { x: 1024 + offset, y: 1024 - offset }
+  goat = goat_that_stepped(135.0, Ray { ..ray(315.0, 50), position })
+  expect goat.tile == Tile { x: 0, y: 0 } and goat.lure()?.strength == strength
 }

@@ -90,6 +90,6 @@ fn Herd.advance_goat(edit self, index: Size, rays: [Ray], now: Size) {
   if @fjord.at(goat.tile) is :pen { return }
 
   goat.listen(rays, now)
-  if now % stride_ticks == 0 { goat.walk(@fjord) }
+  if now % stride_ticks == 0 { goat.walk(@fjord, rays, now) }
   if @fjord.at(goat.tile) is :pen { @home.push(index) }
 }

@@ -41,6 +41,10 @@ pub fn arc(from: Tile, aim: Bearing, strength: Strength) -> List<Ray> {
 // The way that a listener has to turn to face this ray.
 pub fn Ray.comes_from(self) -> Compass { Compass.nearest(-@velocity.x, -@velocity.y) }
 
+pub fn Ray.is_near(self, point: Vector) -> Bool {
+  (@position.x - point.x).abs() + (@position.y - point.y).abs() <= ray_reach
+}
+
 // Returns the ray a tick later, or none if it has died away or left the map.
 pub fn Ray.advanced(self, fjord: Fjord) -> Ray? {
   // A ray never holds its strength, so no echo rings for ever.
