@@ -120,6 +120,14 @@ test "a goat hears a shout that it steps straight into" {
   expect shouts(home_water, 0, [0, 28], until: each(90, 300)).herd.home == [0]
 }
 
+test "a goat hears a murmur that it steps into" {
+  var game = shouts(home_water, 0, [0], until: 28)
+  game.call(:murmur)
+  while game.now < 45 { game.tick() }
+  murmur = Arrival { from: :south, strength: 33, is_echo: false, tick: 45 }
+  expect game.goat(:astrid).memory.has(murmur)
+}
+
 test "a goat hears a shout that it steps into diagonally" {
   expect shouts(home_water, 315, [0, 46]).ends_on(:bruse, 12, 9)
 }
