@@ -1,22 +1,21 @@
 # Notes
 
-## Open questions about the spec
-- It doesn't say whether a call has a direction. Here the player aims it, since a call that went every way would always reach a goat in plain sight before its echo, and louder.
-- It doesn't say how long "recent" is, or what a goat does about two arrivals that are equally strong. Here it remembers for three seconds, and follows the later of the two.
-
 ## Rules that must always hold
-1. A goat never moves until a call has reached it.
+1. A goat never hears a call that hasn't reached it, and never moves until one has.
 2. A goat walks toward the strongest arrival that it remembers, and no other way.
 3. Every reflection weakens a call, and no call gets through rock.
 4. A goat stops at a cliff edge. It's never in a ravine, the water or the rock.
 5. Each goat that reaches the pen is counted home exactly once, and no other goat is.
 6. Voice goes only on calls that were sent, and I can't spend more than I have.
 7. Every evening can be won before dark, with the voice that it gives me.
+8. A call never passes through a goat that's still out without the goat hearing it, whether the goat is standing or stepping.
 
 ## Other rules that a player would notice
-- A call spreads 15 degrees to each side of its aim, and each key turns the aim by 15 degrees.
+- Calls are aimed. A call spreads 15 degrees to each side of its aim, and each key turns the aim by 15 degrees.
 - Sound travels 12.5 tiles a second, and weakens as it goes. With nothing in the way, a shout carries 60 tiles and a murmur 25. What leaves the map is lost.
 - Only rock reflects or blocks a call. It passes over ravines, the cliffs below the ledges, the pen and the goats.
+- A goat remembers an arrival for three seconds. Of two that are equally strong, it follows the later. If they came in the same tick, it keeps to the one that it heard first.
+- A standing goat hears what's on its tile. One that steps also hears, at that moment, what's on the tile that it takes, and on a diagonal what's within a third of a tile of the corner that it crosses. What it meets during a step steers only its later steps.
 - A goat takes a step every 0.6 seconds, in one of eight directions. If that step is barred, it stands, and doesn't slide along the edge.
 - A goat can cut a corner, but won't leap between two ledges that only touch at their tips.
 - Goats can share a tile, and the label above them then shows how many there are.

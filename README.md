@@ -18,8 +18,9 @@ It needs a UTF-8 terminal of at least 80 by 24, whose font has 🐐 and 🚣.
 A call spreads as a yellow arc, and its echoes are pink. A goat walks toward the strongest one that has reached it in the last three seconds. A direct call drowns its own echo, so to lead a goat away from you, aim past it at the rock. The evening ends with a tally when every goat is home, night falls or your voice is gone.
 
 ## What's proved
-- A goat remembers only calls that have reached its tile, and each one for three seconds. With none in mind, it stands still.
-- It steps only toward the strongest arrival that it remembers. Rounding that arrival's direction to a point of the compass is only tested.
+- At each tick, a goat that's still out hears every ray of a call that's on its tile. If it steps, it also hears those on its new tile, and on a diagonal those within a third of a tile of the corner. It hears nothing else.
+- It remembers each arrival for three seconds. With none in mind, it stands still.
+- It steps only toward the strongest arrival that it remembered before the step. Rounding that arrival's direction to a point of the compass is only tested.
 - It's always on a ledge or in the pen, and moves one tile at a time, so it stops at a cliff's edge.
 - A goat that's in the pen stays there and is counted exactly once, and no other goat is counted.
 - Every reflection takes at least a quarter of a call's strength.
@@ -27,6 +28,7 @@ A call spreads as a yellow arc, and its echoes are pink. A goat walks toward the
 
 ## What's only tested
 - Where a call meets the rock, which way its echo goes, and that no call gets through.
+- That a call's rays are close and slow enough that it can't pass through a goat unheard, and that the later of two equally strong arrivals wins.
 - That each evening can be won, with half of its voice and daylight.
 - How a goat cuts corners, rowing, when an evening ends, the tally's words, the screen and the keys.
 
