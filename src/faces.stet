@@ -31,10 +31,12 @@ pub type Face { middle: Vector, looks: Compass }
 
 // Returns the first face on the way between two points, which are less than a tile apart.
 pub fn first_face(fjord: Fjord, from: Vector, to: Vector) -> Face? {
-  (start, end) = (from.tile(), to.tile())
+  // A point on a tile's north or west edge also touches the tile on the other side.
+  first = Vector { x: min(from.x, to.x) - 1, y: min(from.y, to.y) - 1 }.tile()
+  last = Vector { x: max(from.x, to.x), y: max(from.y, to.y) }.tile()
   var crossed = List<Face>()
-  for y in min(start.y, end.y)..=max(start.y, end.y) {
-    for x in min(start.x, end.x)..=max(start.x, end.x) {
+  for y in first.y..=last.y {
+    for x in first.x..=last.x {
       crossed.append(faces_of(fjord, Tile { x, y }).filter(face => face.is_crossed(from, to)))
     }
   }

@@ -1,6 +1,9 @@
 import ./evening { Call, Evening }
+import ./faces { Vector }
+import ./fjord { Fjord }
 import ./goat { Arrival, Goat, Name }
 import ./grid { Compass, Tile }
+import ./sound
 
 // Row to this column and row, aim this way, and call.
 type Move = (Int, Int, Int, Call)
@@ -149,4 +152,13 @@ test "a goat hears an echo that it meets at the corner between two tiles" {
   expect astrid.tile == Tile { x: 7, y: 8 }
   expect astrid.memory.has(Arrival { from: :west, strength: 49, is_echo: true, tick: 135 })
   expect shouts(hidden_pasture, 285, [0, 85]).ends_on(:astrid, 3, 8)
+}
+
+// The face that it meets there belongs to the tile to the north, which it neither leaves nor
+// enters.
+test "a ray that ends a tick on the corner of a rock is reflected, and doesn't go in" {
+  ray = sound.arc(Tile { x: 17, y: 17 }, 15, Call.shout.strength)[81]
+  course = ray.course(Fjord.new(answering_wall.map))
+  expect course[64].position == Vector { x: 32 * 1024, y: 19 * 1024 }
+  expect course[64].reflections == 1 and course[65].reflections == 2
 }

@@ -64,20 +64,28 @@ test "even as a shout dies, no point between two of its rays is beyond their rea
   }
 }
 
+const cave = """
+  AAA#AAA
+  AA◤~◥AA
+  A#~~~#A
+  #~~@~~#
+  A#~~~◢A
+  AA#~#AA
+  AAA#AAA
+  """
+
 test "no call leaks from a cave whose rocks only touch at their tips" {
-  cave = """
-    AAA#AAA
-    AA◤~◥AA
-    A#~~~#A
-    #~~@~~#
-    A#~~~◢A
-    AA#~#AA
-    AAA#AAA
-    """
   fjord = Fjord.new(cave)
   for ray in arc(find_mark(cave, '@') else panic("no boat"), 15 * each(0..24), 1000) {
     for later in ray.course(fjord) { expect not is_beyond_cave(fjord, later.position) }
   }
+}
+
+test "nor does a ray that ends a tick exactly where two rocks touch" {
+  fjord = Fjord.new("A#A\n#~#\nA#A")
+  velocity = Vector { x: 128 * each(-4..=4), y: 128 * each(-4..=4) }
+  ray = Ray { position: center_of(Tile { x: 1, y: 1 }), velocity, strength: 99 }
+  for later in ray.course(fjord) { expect not is_beyond_cave(fjord, later.position) }
 }
 
 // A point on a tile's edge also belongs to the tile on the other side.
