@@ -1,5 +1,7 @@
 // Where a straight line meets the rock. It's all in whole numbers, so that no rounding can open a
 // crack between two faces.
+part proofs/block, proofs/faces
+
 import ./fjord { Fjord, Terrain }
 import ./grid { Compass, Tile }
 
@@ -26,25 +28,117 @@ pub fn Vector.plus(self, other: Vector) -> Vector { Vector { x: @x + other.x, y:
 
 fn Vector.minus(self, other: Vector) -> Vector { Vector { x: @x - other.x, y: @y - other.y } }
 
+// Whether a point is in the air over this tile, or on the edge of that air. The point is given in
+// units that are `scale` times as fine as a Vector's. This knows nothing about faces.
+pub spec fn is_air_of(fjord: Fjord, tile: Tile, x: Int, y: Int, scale: Int) -> Bool {
+  half = scale * (tile_size / 2)
+  (east, south) = (x - scale * tile.x * tile_size - half, y - scale * tile.y * tile_size - half)
+  east.abs() <= half and south.abs() <= half and match fjord.at(tile) {
+    :rock => false
+    :slant(:northwest) => east + south <= 0
+    :slant(:northeast) => east >= south
+    :slant(:southwest) => east <= south
+    :slant(_) => east + south >= 0
+    :water | :ledge | :pen | :ravine | :beyond => true
+  }
+}
+
+// A point on the seam between two tiles of rock isn't in the air.
+pub spec fn is_in_air(fjord: Fjord, point: Vector) -> Bool {
+  any tile: Tile { is_air_of(fjord, tile, point.x, point.y, 1) }
+}
+
+pub spec data Fraction { part: Int, whole: Int }
+
+pub spec fn is_in_air_at(fjord: Fjord, from: Vector, to: Vector, along: Fraction) -> Bool {
+  x = from.x * along.whole + (to.x - from.x) * along.part
+  y = from.y * along.whole + (to.y - from.y) * along.part
+  any tile: Tile { is_air_of(fjord, tile, x, y, along.whole) }
+}
+
+// The whole line between two points is in the air, so it cuts through no rock, however thin.
+pub spec fn is_clear_way(fjord: Fjord, from: Vector, to: Vector) -> Bool {
+  is_in_air(fjord, to) and every along: Fraction {
+    if 0 < along.part <= along.whole { is_in_air_at(fjord, from, to, along) }
+  }
+}
+
+pub spec fn is_short_way(from: Vector, to: Vector) -> Bool {
+  (to.x - from.x).abs() < tile_size and (to.y - from.y).abs() < tile_size
+}
+
 // A side of one tile of rock, which is open to the air in the direction of `looks`.
 pub type Face { middle: Vector, looks: Compass }
 
 // Returns the first face on the way between two points, which are less than a tile apart.
 pub fn first_face(fjord: Fjord, from: Vector, to: Vector) -> Face? {
+  // The faces seal the rock.
+  claim if result is none and is_in_air(fjord, from) and is_short_way(from, to) {
+    is_clear_way(fjord, from, to)
+  }
+
   // A point on a tile's north or west edge also touches the tile on the other side.
   first = Vector { x: min(from.x, to.x) - 1, y: min(from.y, to.y) - 1 }.tile()
   last = Vector { x: max(from.x, to.x), y: max(from.y, to.y) }.tile()
   var crossed = List<Face>()
-  for y in first.y..=last.y {
-    for x in first.x..=last.x {
-      crossed.append(faces_of(fjord, Tile { x, y }).filter(face => face.is_crossed(from, to)))
+  for y in first.y..last.y + 1 {
+    invariant every tile: Tile {
+      if crossed.is_empty() and first.x <= tile.x <= last.x and first.y <= tile.y < y {
+        not is_blocked_by(fjord, tile, from, to)
+      }
     }
+
+    for x in first.x..last.x + 1 {
+      invariant every tile: Tile {
+        if crossed.is_empty()
+            and first.x <= tile.x <= last.x
+            and first.y <= tile.y
+            and (tile.y < y or (tile.y == y and tile.x < x)) {
+          not is_blocked_by(fjord, tile, from, to)
+        }
+      }
+
+      crossed.append(crossed_faces(fjord, Tile { x, y }, from, to))
+    }
+  }
+
+  prove if crossed.is_empty() { meets_no_face(fjord, from, to) }
+  prove if crossed.is_empty() and is_in_air(fjord, from) and is_short_way(from, to) {
+    is_clear_way(fjord, from, to)
+  } by {
+    faces_seal_rock(fjord, from, to)
   }
 
   crossed.min_by(face => F64(face.height(from)) / F64(face.height(from) - face.height(to)))
 }
 
+fn crossed_faces(fjord: Fjord, tile: Tile, from: Vector, to: Vector) -> List<Face> {
+  claim if result.is_empty() { not is_blocked_by(fjord, tile, from, to) }
+
+  faces = faces_of(fjord, tile)
+  crossed = faces.filter(face => face.is_crossed(from, to))
+  prove every face in faces {
+    if crossed.is_empty() { not is_crossed_by(face, from, to) }
+  }
+
+  prove every looks: Compass {
+    if crossed.is_empty() { not is_blocked_at(fjord, tile, looks, from, to) }
+  } by {
+    prove if has_face(fjord, tile, looks) {
+      any face in faces { is_face_of(face, tile, looks) }
+    }
+  }
+
+  crossed
+}
+
 fn faces_of(fjord: Fjord, tile: Tile) -> List<Face> {
+  claim every looks: Compass {
+    if has_face(fjord, tile, looks) {
+      any face in result { is_face_of(face, tile, looks) }
+    }
+  }
+
   terrain = fjord.at(tile)
   if terrain is not :rock | :slant(_) { return [] }
 
@@ -79,6 +173,8 @@ fn Face.sideways(self, point: Vector) -> Int {
 
 // The face's ends count as part of it, so that nothing slips between two neighbors.
 fn Face.is_crossed(self, from: Vector, to: Vector) -> Bool {
+  claim result == is_crossed_by(self, from, to)
+
   (before, behind) = (@height(from), -@height(to))
   reach = if @looks.is_diagonal() { tile_size } else { tile_size / 2 }
   before >= 0

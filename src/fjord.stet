@@ -1,6 +1,8 @@
 // The land and the water, as seen from above.
 import ./grid { Compass, Tile }
 
+pub type Diagonal = Compass where it.is_diagonal()
+
 pub type Terrain =
   | water
   | ledge
@@ -8,7 +10,7 @@ pub type Terrain =
   | ravine
   | rock
   // Rock that fills half of its tile, and whose slanted face looks this way.
-  | slant(Compass)
+  | slant(Diagonal)
   // Whatever lies off the map.
   | beyond
 

@@ -17,7 +17,11 @@ pub fn Tile.toward(self, way: Compass) -> Tile { Tile { x: @x + way.dx, y: @y + 
 
 pub fn Compass.is_diagonal(self) -> Bool { @dx != 0 and @dy != 0 }
 
-pub fn Compass.opposite(self) -> Compass { Compass.nearest(-@dx, -@dy) }
+pub fn Compass.opposite(self) -> Compass {
+  claim result.dx == -@dx and result.dy == -@dy
+
+  Compass.nearest(-@dx, -@dy)
+}
 
 // Returns the direction that's closest to a vector, which shouldn't be zero.
 pub fn Compass.nearest(dx: Int, dy: Int) -> Compass {
