@@ -3,7 +3,7 @@ import ./fjord { Fjord, find_mark }
 import ./goat { Goat, Name }
 import ./grid { Compass, Tile }
 import ./herd { Herd, has_responded }
-import ./sound { Bearing, Ray, Strength }
+import ./sound { Bearing, Ray, Strength, is_aloft }
 
 pub const ticks_per_second = 25
 
@@ -43,6 +43,8 @@ pub type Evening {
   // Voice goes only on calls that were sent.
   claim @voice + @calls.sum(call => call.cost) == @full_voice
   claim @herd.fjord.at(@boat) is :water
+  // No ray is ever in the rock, and so by Ray.advanced's claim, none gets through it.
+  claim every ray in @rays { is_aloft(@herd.fjord, ray) }
 
 pub fn Evening.new(level: Level) -> Evening {
   claim result.voice == level.voice and result.rays.is_empty()

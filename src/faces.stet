@@ -77,11 +77,14 @@ pub fn first_face(fjord: Fjord, from: Vector, to: Vector) -> Face? {
     is_clear_way(fjord, from, to)
   }
 
+  claim if result is some(face) { is_crossed_by(face, from, to) }
+
   // A point on a tile's north or west edge also touches the tile on the other side.
   first = Vector { x: min(from.x, to.x) - 1, y: min(from.y, to.y) - 1 }.tile()
   last = Vector { x: max(from.x, to.x), y: max(from.y, to.y) }.tile()
   var crossed = List<Face>()
   for y in first.y..last.y + 1 {
+    invariant every face in crossed { is_crossed_by(face, from, to) }
     invariant every tile: Tile {
       if crossed.is_empty() and first.x <= tile.x <= last.x and first.y <= tile.y < y {
         not is_blocked_by(fjord, tile, from, to)
@@ -89,6 +92,7 @@ pub fn first_face(fjord: Fjord, from: Vector, to: Vector) -> Face? {
     }
 
     for x in first.x..last.x + 1 {
+      invariant every face in crossed { is_crossed_by(face, from, to) }
       invariant every tile: Tile {
         if crossed.is_empty()
             and first.x <= tile.x <= last.x
@@ -114,6 +118,7 @@ pub fn first_face(fjord: Fjord, from: Vector, to: Vector) -> Face? {
 
 fn crossed_faces(fjord: Fjord, tile: Tile, from: Vector, to: Vector) -> List<Face> {
   claim if result.is_empty() { not is_blocked_by(fjord, tile, from, to) }
+  claim every face in result { is_crossed_by(face, from, to) }
 
   faces = faces_of(fjord, tile)
   crossed = faces.filter(face => face.is_crossed(from, to))

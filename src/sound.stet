@@ -1,5 +1,5 @@
 // A call is a fan of rays, whose tips make an arc. Each ray travels and is reflected by itself.
-import ./faces { Vector, center_of, first_face, tile_size }
+import ./faces { Vector, center_of, first_face, is_clear_way, is_in_air, tile_size }
 import ./fjord { Fjord }
 import ./grid { Compass, Tile }
 
@@ -22,6 +22,11 @@ pub type Strength = Int where it >= 1
 
 pub data Ray { position: Vector, velocity: Vector, strength: Strength, reflections: Size = 0 }
 
+// The ray is outside the rock, and is no faster than sound along either axis.
+pub spec fn is_aloft(fjord: Fjord, ray: Ray) -> Bool {
+  is_in_air(fjord, ray.position) and ray.velocity.x.abs() <= speed and ray.velocity.y.abs() <= speed
+}
+
 pub fn Ray.new(from: Tile, degrees: F64, strength: Strength) -> Ray {
   angle = degrees.to_radians()
   velocity = Vector { x: share_of_speed(angle.sin()), y: share_of_speed(-angle.cos()) }
@@ -29,10 +34,19 @@ pub fn Ray.new(from: Tile, degrees: F64, strength: Strength) -> Ray {
 }
 
 fn share_of_speed(share: F64) -> Int {
-  (F64(speed) * share).round().to_int() else panic("a ray's angle is a finite number")
+  (F64(speed) * share).round().to_int(-speed, speed) else panic("a ray's angle is a finite number")
 }
 
 pub fn arc(from: Tile, aim: Bearing, strength: Strength) -> List<Ray> {
+  // A call begins at the caller, at its full strength, and not as an echo.
+  claim not result.is_empty() and every ray in result {
+    ray.position == center_of(from) and ray.strength == strength and ray.reflections == 0
+  }
+
+  claim every ray in result {
+    ray.velocity.x.abs() <= speed and ray.velocity.y.abs() <= speed
+  }
+
   List.filled_by(2 * spread * rays_per_degree + 1, i => {
     Ray.new(from, F64(aim - spread) + F64(i) / F64(rays_per_degree), strength)
   })
@@ -59,6 +73,11 @@ pub fn Ray.advanced(self, fjord: Fjord) -> Ray? {
     }
   }
 
+  // It never gets into the rock, or through any of it between two ticks.
+  claim if is_aloft(fjord, self) and result is some(next) {
+    is_aloft(fjord, next) and is_clear_way(fjord, @position, next.position)
+  }
+
   if fjord.at(@position.tile()) is :beyond { return none }
 
   ahead = @position.plus(@velocity)
@@ -67,6 +86,7 @@ pub fn Ray.advanced(self, fjord: Fjord) -> Ray? {
 
   // In a corner, the rebound would end in another face. The ray waits, and meets that one next.
   rebound = face.mirror_point(ahead)
+  proof faces.waiting_is_clear(fjord, @position)
   Ray {
     position: if first_face(fjord, @position, rebound) is none { rebound } else { @position },
     velocity: face.mirror_velocity(@velocity),

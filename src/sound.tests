@@ -41,6 +41,13 @@ test "a slanted face turns a ray through a right angle" {
   expect first_echo(course_in_hall(4, 5, 270.0)).comes_from() == :south
 }
 
+test "a ray that would cut through a thin tip between two ticks is reflected" {
+  (position, velocity) = (Vector { x: 100, y: 700 }, Vector { x: 0, y: 512 })
+  fjord = Fjord.new("◢\n~")
+  expect not is_inside_rock(fjord, position) and not is_inside_rock(fjord, position.plus(velocity))
+  expect Ray { position, velocity, strength: 9 }.advanced(fjord)?.comes_from() == :east
+}
+
 test "a ray that leaves the map is lost" { expect course_in_hall(4, 5, 180.0).size == 4 }
 
 test "a ray dies away" {

@@ -265,3 +265,9 @@ proof fn faces_seal_rock(fjord: Fjord, from: Vector, to: Vector) {
 
   prove is_in_air_at(fjord, from, to, Fraction { part: 1, whole: 1 })
 }
+
+pub proof fn waiting_is_clear(fjord: Fjord, point: Vector) {
+  claim if is_in_air(fjord, point) { is_clear_way(fjord, point, point) }
+
+  if is_in_air(fjord, point) { faces_seal_rock(fjord, point, point) }
+}
