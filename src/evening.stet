@@ -98,6 +98,8 @@ pub fn Evening.call(edit self, call: Call) {
 pub fn Evening.tick(edit self) {
   claim @voice == old @voice and @herd.goats.size == old @herd.goats.size
 
+  claim @herd.fjord == old @herd.fjord
+
   // The tally doesn't change once the evening is over.
   claim if (old self).ending() is not none { self == old self }
 
@@ -113,6 +115,11 @@ pub fn Evening.tick(edit self) {
     every ray in @rays {
       any earlier in old @rays { earlier.advanced(@herd.fjord) == some(ray) }
     }
+  }
+
+  // Nor is any dropped, doubled or put out of order.
+  claim if (old self).ending() is none {
+    @rays == (old @rays).filter_map(ray => ray.advanced(@herd.fjord))
   }
 
   if @ending() is not none { return }

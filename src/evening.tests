@@ -1,3 +1,5 @@
+import ./faces { Vector, center_of }
+
 const shore = """
   ...A...
   .......
@@ -32,6 +34,57 @@ test "a goat hears nothing until the call has traveled to it" {
   expect evening.herd.goats[0].lure() is none
   evening.wait(1)
   expect evening.herd.goats[0].lure()?.from == :south
+}
+
+// The boat is in the middle of open water, and a goat is this many tiles from it.
+fn open_sea(way: Compass, distance: Int) -> Evening {
+  var map = ""
+  for y in -62..=62 {
+    for x in -62..=62 {
+      is_goat = x == way.dx * distance and y == way.dy * distance
+      map.push(if is_goat { 'A' } else if x == 0 and y == 0 { '@' } else { '~' })
+    }
+
+    map.push('\n')
+  }
+
+  evening_on(map)
+}
+
+test "in the open, every ray of a shout dies away at 60 tiles, and of a murmur at 25" {
+  (call, tiles) = each((Call.shout, 60), (Call.murmur, 25))
+  var evening = open_sea(:north, 62)
+  for _ in 0..each(0..24) { evening.turn(:right) }
+  evening.call(call)
+  sent = evening.rays.size
+
+  // Sound travels half a tile in a tick.
+  evening.wait(2 * tiles - 1)
+  expect evening.rays.size == sent
+  for ray in evening.rays {
+    flown = tiles_between(center_of(evening.boat), ray.position)
+    expect (flown - (F64(tiles) - 0.5)).abs() < 0.1
+  }
+
+  evening.tick()
+  expect evening.rays.is_empty()
+}
+
+fn tiles_between(a: Vector, b: Vector) -> F64 { F64(a.x - b.x).hypot(F64(a.y - b.y)) / 1024.0 }
+
+// The last of a call stops on the near edge of the tile at its full range, and an edge belongs to
+// the tile to its east or south.
+test "a goat hears a call from as far as it carries, and no farther" {
+  (call, tiles) = each((Call.shout, 60), (Call.murmur, 25))
+  way = each(Compass.north, Compass.east, Compass.south, Compass.west)
+  distance = tiles + each(-1..=1)
+  var evening = open_sea(way, distance)
+  while evening.aim != 45 * Int(way) { evening.turn(:right) }
+  evening.call(call)
+  while not evening.rays.is_empty() { evening.tick() }
+
+  is_heard = distance < tiles or (distance == tiles and way is :east | :south)
+  expect evening.herd.goats[0].lure()?.from == if is_heard { way.opposite() } else { none }
 }
 
 test "a call brings a goat home, and that ends the evening" {

@@ -70,6 +70,17 @@ pub spec fn is_short_way(from: Vector, to: Vector) -> Bool {
 // A side of one tile of rock, which is open to the air in the direction of `looks`.
 pub type Face { middle: Vector, looks: Compass }
 
+// The face is on a tile of rock, and the line from `from` to `to` crosses it.
+spec fn is_in_way(fjord: Fjord, face: Face, from: Vector, to: Vector) -> Bool {
+  is_crossed_by(face, from, to) and any tile: Tile { is_on_rock(fjord, face, tile) }
+}
+
+spec fn is_on_rock(fjord: Fjord, face: Face, tile: Tile) -> Bool {
+  fjord.at(tile) is :rock | :slant(_)
+    and has_face(fjord, tile, face.looks)
+    and is_face_of(face, tile, face.looks)
+}
+
 // Returns the first face on the way between two points, which are less than a tile apart.
 pub fn first_face(fjord: Fjord, from: Vector, to: Vector) -> Face? {
   // The faces seal the rock.
@@ -77,14 +88,15 @@ pub fn first_face(fjord: Fjord, from: Vector, to: Vector) -> Face? {
     is_clear_way(fjord, from, to)
   }
 
-  claim if result is some(face) { is_crossed_by(face, from, to) }
+  // Nothing but a face of rock is ever in the way.
+  claim if result is some(face) { is_in_way(fjord, face, from, to) }
 
   // A point on a tile's north or west edge also touches the tile on the other side.
   first = Vector { x: min(from.x, to.x) - 1, y: min(from.y, to.y) - 1 }.tile()
   last = Vector { x: max(from.x, to.x), y: max(from.y, to.y) }.tile()
   var crossed = List<Face>()
   for y in first.y..last.y + 1 {
-    invariant every face in crossed { is_crossed_by(face, from, to) }
+    invariant every face in crossed { is_in_way(fjord, face, from, to) }
     invariant every tile: Tile {
       if crossed.is_empty() and first.x <= tile.x <= last.x and first.y <= tile.y < y {
         not is_blocked_by(fjord, tile, from, to)
@@ -92,7 +104,7 @@ pub fn first_face(fjord: Fjord, from: Vector, to: Vector) -> Face? {
     }
 
     for x in first.x..last.x + 1 {
-      invariant every face in crossed { is_crossed_by(face, from, to) }
+      invariant every face in crossed { is_in_way(fjord, face, from, to) }
       invariant every tile: Tile {
         if crossed.is_empty()
             and first.x <= tile.x <= last.x
@@ -118,7 +130,7 @@ pub fn first_face(fjord: Fjord, from: Vector, to: Vector) -> Face? {
 
 fn crossed_faces(fjord: Fjord, tile: Tile, from: Vector, to: Vector) -> List<Face> {
   claim if result.is_empty() { not is_blocked_by(fjord, tile, from, to) }
-  claim every face in result { is_crossed_by(face, from, to) }
+  claim every face in result { is_in_way(fjord, face, from, to) }
 
   faces = faces_of(fjord, tile)
   crossed = faces.filter(face => face.is_crossed(from, to))
@@ -138,6 +150,7 @@ fn crossed_faces(fjord: Fjord, tile: Tile, from: Vector, to: Vector) -> List<Fac
 }
 
 fn faces_of(fjord: Fjord, tile: Tile) -> List<Face> {
+  claim every face in result { is_on_rock(fjord, face, tile) }
   claim every looks: Compass {
     if has_face(fjord, tile, looks) {
       any face in result { is_face_of(face, tile, looks) }
@@ -188,6 +201,12 @@ fn Face.is_crossed(self, from: Vector, to: Vector) -> Bool {
 }
 
 pub fn Face.mirror_velocity(self, velocity: Vector) -> Vector {
+  // What went into the face comes out of it, and what went along it carries on.
+  claim result.x * @looks.dx + result.y * @looks.dy
+    == -(velocity.x * @looks.dx + velocity.y * @looks.dy)
+  claim result.x * @looks.dy - result.y * @looks.dx
+    == velocity.x * @looks.dy - velocity.y * @looks.dx
+
   outward = velocity.x * @looks.dx + velocity.y * @looks.dy
   change = if @looks.is_diagonal() { outward } else { 2 * outward }
   Vector { x: velocity.x - change * @looks.dx, y: velocity.y - change * @looks.dy }

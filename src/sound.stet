@@ -73,6 +73,17 @@ pub fn Ray.advanced(self, fjord: Fjord) -> Ray? {
     }
   }
 
+  // It goes on until it's off the map or has no strength left, and an echo leaves as from a mirror.
+  claim match first_face(fjord, @position, @position.plus(@velocity)) {
+    _ if fjord.at(@position.tile()) is :beyond => result is none
+    none => (result is none) == (@strength == 1)
+    some(face) => match result {
+      none => @strength <= 2
+      some(echo) => echo.strength == (@strength - 1) * 3 / 4
+        and echo.velocity == face.mirror_velocity(@velocity)
+    }
+  }
+
   // It never gets into the rock, or through any of it between two ticks.
   claim if is_aloft(fjord, self) and result is some(next) {
     is_aloft(fjord, next) and is_clear_way(fjord, @position, next.position)

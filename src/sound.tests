@@ -48,6 +48,13 @@ test "a ray that would cut through a thin tip between two ticks is reflected" {
   expect Ray { position, velocity, strength: 9 }.advanced(fjord)?.comes_from() == :east
 }
 
+test "of two faces that a ray would cross in one tick, the nearer reflects it" {
+  (x, y, velocity) =
+    each((900, 1000, Vector { x: 362, y: -362 }), (1000, 900, Vector { x: -362, y: 362 }))
+  ray = Ray { position: Vector { x, y }, velocity: Vector { x: 362, y: 362 }, strength: 9 }
+  expect ray.advanced(Fjord.new("~#\n##"))?.velocity == velocity
+}
+
 test "a ray that leaves the map is lost" { expect course_in_hall(4, 5, 180.0).size == 4 }
 
 test "a ray dies away" {
