@@ -1,8 +1,8 @@
 // What a goat hears, what it remembers, and where that makes it walk.
-import ./faces { center_of, edge_of }
+import ./faces { edge_of, tile_size }
 import ./fjord { Fjord }
 import ./grid { Compass, Tile }
-import ./sound { Ray, Strength, ray_reach }
+import ./sound { Ray, Strength }
 
 pub const memory_ticks = 75
 
@@ -32,13 +32,46 @@ pub fn Goat.new(name: Name, tile: Tile) -> Goat {
 // A goat meets the rays on the tile that it leaves, on the one that it takes, and at the point
 // halfway between. For a goat that stands, `from` and `to` are the same.
 spec fn is_met(ray: Ray, from: Tile, to: Tile) -> Bool {
-  dx = ray.position.x - (center_of(from).x + center_of(to).x) / 2
-  dy = ray.position.y - (center_of(from).y + center_of(to).y) / 2
-  ray.position.tile() == from or ray.position.tile() == to or dx.abs() + dy.abs() <= ray_reach
+  dx = ray.position.x - (from.x + to.x + 1) * (tile_size / 2)
+  dy = ray.position.y - (from.y + to.y + 1) * (tile_size / 2)
+  ray.position.tile() == from or ray.position.tile() == to or 3 * (dx.abs() + dy.abs()) <= tile_size
 }
 
 pub spec fn is_made_by(arrival: Arrival, ray: Ray, now: Int) -> Bool {
-  arrival.from == ray.comes_from() and arrival.strength == ray.strength and arrival.tick == now
+  arrival.from == ray.comes_from()
+    and arrival.strength == ray.strength
+    and arrival.is_echo == (ray.reflections > 0)
+    and arrival.tick == now
+}
+
+// `memory` is `earlier`, and then one arrival for each of these rays, in their order.
+pub spec fn is_heard_after(earlier: [Arrival], rays: [Ray], memory: [Arrival], now: Int) -> Bool {
+  memory.size == earlier.size + rays.size
+    and (every i in 0..earlier.size { memory[i] == earlier[i] })
+    and (every i in 0..rays.size { is_made_by(memory[earlier.size + i], rays[i], now) })
+}
+
+// The order matters, since it breaks a tie within a tick.
+pub spec fn has_listened_in_order(before: Goat, memory: [Arrival], rays: [Ray], now: Int) -> Bool {
+  recent = before.memory.filter(arrival => now - arrival.tick < memory_ticks)
+  is_heard_after(recent, rays.filter(ray => ray.position.tile() == before.tile), memory, now)
+}
+
+// What it meets during a step comes after all that it had heard before.
+pub spec fn has_met_in_order(
+  from: Tile,
+  to: Tile,
+  heard: [Arrival],
+  memory: [Arrival],
+  rays: [Ray],
+  now: Int,
+) -> Bool {
+  is_heard_after(
+    heard,
+    rays.filter(ray => is_met(ray, from, to) and ray.position.tile() != from),
+    memory,
+    now,
+  )
 }
 
 // The goat remembers just the recent arrivals that it knew before, and the rays that it met on its
@@ -62,9 +95,12 @@ pub spec fn has_listened(before: Goat, to: Tile, memory: [Arrival], rays: [Ray],
 pub fn Goat.listen(edit self, rays: [Ray], now: Size) {
   claim @name == old @name and @tile == old @tile
   claim has_listened(old self, @tile, @memory, rays, now)
+  claim has_listened_in_order(old self, @memory, rays, now)
 
   @memory.retain(arrival => now - arrival.tick < memory_ticks)
-  for ray in rays {
+  for at, ray in rays {
+    invariant has_listened_in_order(old self, @memory, rays[..at], now)
+
     if ray.position.tile() == @tile { @hear(ray, now) }
   }
 }
@@ -78,10 +114,22 @@ spec fn is_strongest(arrival: Arrival, memory: [Arrival]) -> Bool {
   every other in memory { other.strength <= arrival.strength }
 }
 
-// Returns the arrival that the goat is following: the strongest, or the latest of several.
+// Of two that are equally strong the later wins, and within a tick, the one that was heard first.
+spec fn is_lure_at(memory: [Arrival], at: Int) -> Bool {
+  0 <= at < memory.size and is_strongest(memory[at], memory) and every i, other in memory {
+    if other.strength == memory[at].strength {
+      other.tick < memory[at].tick or (other.tick == memory[at].tick and at <= i)
+    }
+  }
+}
+
+// Returns the arrival that the goat is following.
 pub fn Goat.lure(self) -> Arrival? {
   claim (result is none) == @memory.is_empty()
   claim if result is some(chosen) { @memory.has(chosen) and is_strongest(chosen, @memory) }
+  claim if result is some(chosen) {
+    any at, arrival in @memory { is_lure_at(@memory, at) and arrival == chosen }
+  }
 
   @memory.max_by(arrival => (arrival.strength, arrival.tick))
 }
@@ -89,8 +137,8 @@ pub fn Goat.lure(self) -> Arrival? {
 // The goat took a step toward its strongest arrival, unless that way was barred or it had none.
 pub spec fn has_followed(fjord: Fjord, from: Tile, to: Tile, memory: [Arrival]) -> Bool {
   if memory.is_empty() { return to == from }
-  any arrival in memory {
-    is_strongest(arrival, memory)
+  any at, arrival in memory {
+    is_lure_at(memory, at)
       and to == if fjord.can_walk(from, arrival.from) { from.toward(arrival.from) } else { from }
   }
 }
@@ -120,12 +168,16 @@ pub fn Goat.walk(edit self, fjord: Fjord, rays: [Ray], now: Size) {
     }
   }
 
+  claim has_met_in_order(old @tile, @tile, old @memory, @memory, rays, now)
+
   way = @lure()?.from else return
   if not fjord.can_walk(@tile, way) { return }
 
   from = @tile
   @tile = from.toward(way)
-  for ray in rays {
+  for at, ray in rays {
+    invariant has_met_in_order(from, @tile, old @memory, @memory, rays[..at], now)
+
     if is_stepped_into(ray, from, way) { @hear(ray, now) }
   }
 }

@@ -42,6 +42,26 @@ test "of two that are equally strong, the later wins" {
   expect goat_that_heard([(0, ray(180.0, 9)), (1, ray(90.0, 9))]).lure()?.from == :west
 }
 
+test "of two that are equally strong and come in one tick, the first that was heard wins" {
+  (first, second, way) = each((90.0, 180.0, Compass.west), (180.0, 90.0, Compass.north))
+  var goat = goat_that_heard([(0, ray(270.0, 9))])
+  goat.listen([ray(0.0, 8), ray(first, 9), ray(second, 9)], 1)
+  expect goat.lure()?.from == way and tile_after(goat, 1) == start.toward(way)
+}
+
+test "in a tie, what a goat heard before its step comes before what it met during it" {
+  var goat = goat_that_heard([(15, ray(180.0, 9))])
+  goat.walk(Fjord.new(shelf), [Ray.new(start.toward(:north), 90.0, 9)], 15)
+  expect goat.memory.map(arrival => arrival.from) == [:north, :west]
+  expect goat.lure()?.from == :north
+}
+
+test "an arrival is an echo if its ray was reflected, however often" {
+  reflections = each(0..3)
+  goat = goat_that_heard([(0, Ray { ..ray(90.0, 9), reflections })])
+  expect goat.lure()?.is_echo == (reflections != 0)
+}
+
 test "once a strong call is forgotten, a weaker one that came later takes over" {
   var goat = goat_that_heard([(0, ray(90.0, 90)), (20, ray(180.0, 8))])
   goat.listen([], 74)

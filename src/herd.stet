@@ -1,6 +1,8 @@
 // All of a fjord's goats, and the count of those that are home.
 import ./fjord { Fjord }
-import ./goat { Arrival, Goat, has_followed, has_listened, is_made_by }
+import ./goat {
+  Arrival, Goat, has_followed, has_listened, has_listened_in_order, has_met_in_order, is_made_by,
+}
 import ./sound { Ray }
 
 // Goats listen at every tick, and take a step once in this many.
@@ -36,6 +38,7 @@ pub fn Herd.is_stirring(self) -> Bool { @strays().any(goat => goat.lure() is not
 
 // What one tick does to a goat. One that's home stays as it is.
 pub spec fn has_responded(fjord: Fjord, before: Goat, after: Goat, rays: [Ray], now: Int) -> Bool {
+  opaque
   if fjord.at(before.tile) is :pen { return after == before }
   after.name == before.name
     and has_listened(before, after.tile, after.memory, rays, now)
@@ -43,10 +46,12 @@ pub spec fn has_responded(fjord: Fjord, before: Goat, after: Goat, rays: [Ray], 
       // It chose its step by what it had heard before it moved.
       any heard: List<Arrival> {
         has_listened(before, before.tile, heard, rays, now)
+          and has_listened_in_order(before, heard, rays, now)
           and has_followed(fjord, before.tile, after.tile, heard)
+          and has_met_in_order(before.tile, after.tile, heard, after.memory, rays, now)
       }
     } else {
-      after.tile == before.tile
+      after.tile == before.tile and has_listened_in_order(before, after.memory, rays, now)
     }
 }
 
