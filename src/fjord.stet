@@ -65,6 +65,13 @@ pub fn Fjord.can_walk(self, from: Tile, way: Compass) -> Bool {
     result
   }
 
+  // A diagonal one also needs footing on either of the two tiles that it passes between.
+  claim if way.dx != 0 and way.dy != 0 and @at(from.toward(way)) is :ledge | :pen {
+    result
+      == (@at(Tile { x: from.x + way.dx, y: from.y }) is :ledge | :pen
+        or @at(Tile { x: from.x, y: from.y + way.dy }) is :ledge | :pen)
+  }
+
   to = from.toward(way)
   @has_footing(to)
     and (@has_footing(Tile { x: to.x, y: from.y }) or @has_footing(Tile { x: from.x, y: to.y }))

@@ -35,3 +35,13 @@ test "a goat cuts a corner, but doesn't leap from tip to tip" {
   expect can_walk(0, 1, :southeast)
   expect not can_walk(1, 2, :southeast)
 }
+
+test "a diagonal step needs footing on just one side, whichever way it goes" {
+  way = each(Compass.all.filter(way => way.is_diagonal()))
+  (beside, above) = (each('.', '=', ':', '~', '#'), each('.', '=', ':', '~', '#'))
+  var rows: List<List<Char>> = List.filled(3, List.filled(3, '.'))
+  rows[1][1 + way.dx] = beside
+  rows[1 + way.dy][1] = above
+  fjord = Fjord.new(rows.map(row => "{row[0]}{row[1]}{row[2]}").join("\n"))
+  expect fjord.can_walk(Tile { x: 1, y: 1 }, way) == (beside is '.' | '=' or above is '.' | '=')
+}

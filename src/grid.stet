@@ -23,8 +23,16 @@ pub fn Compass.opposite(self) -> Compass {
   Compass.nearest(-@dx, -@dy)
 }
 
+// Whether a direction is within 23 degrees of a vector. The tangent of that is just over 0.424.
+pub spec fn points_along(way: Compass, dx: Int, dy: Int) -> Bool {
+  (ahead, aside) = (dx * way.dx + dy * way.dy, dx * way.dy - dy * way.dx)
+  ahead > 0 and 1000 * aside.abs() <= 424 * ahead
+}
+
 // Returns the direction that's closest to a vector, which shouldn't be zero.
 pub fn Compass.nearest(dx: Int, dy: Int) -> Compass {
+  claim if dx != 0 or dy != 0 { points_along(result, dx, dy) }
+
   // 5/12 is the tangent of 22.6 degrees, which is about half the angle between two directions.
   if 12 * dy.abs() < 5 * dx.abs() {
     return if dx > 0 { :east } else { :west }

@@ -1,7 +1,7 @@
 // A call is a fan of rays, whose tips make an arc. Each ray travels and is reflected by itself.
 import ./faces { Vector, center_of, first_face, is_clear_way, is_in_air, tile_size }
 import ./fjord { Fjord }
-import ./grid { Compass, Tile }
+import ./grid { Compass, Tile, points_along }
 
 // How far a ray travels in a tick, during which it loses 1 of its strength.
 const speed = tile_size / 2
@@ -53,7 +53,11 @@ pub fn arc(from: Tile, aim: Bearing, strength: Strength) -> List<Ray> {
 }
 
 // The way that a listener has to turn to face this ray.
-pub fn Ray.comes_from(self) -> Compass { Compass.nearest(-@velocity.x, -@velocity.y) }
+pub fn Ray.comes_from(self) -> Compass {
+  claim if @velocity.x != 0 or @velocity.y != 0 { points_along(result, -@velocity.x, -@velocity.y) }
+
+  Compass.nearest(-@velocity.x, -@velocity.y)
+}
 
 pub fn Ray.is_near(self, point: Vector) -> Bool {
   (@position.x - point.x).abs() + (@position.y - point.y).abs() <= ray_reach
