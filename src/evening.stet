@@ -63,6 +63,18 @@ pub fn Evening.new(level: Level) -> Evening {
 
 // Returns none while there's still something to play for. The last call gets to do its work.
 pub fn Evening.ending(self) -> Ending? {
+  spec is_won = every goat in @herd.goats { @herd.fjord.at(goat.tile) is :pen }
+  claim (result is some(:all_home)) == is_won
+  claim (result is some(:dark)) == (not is_won and @now >= @dark_at)
+
+  // While there's light, it's lost only if nothing could move a goat again.
+  claim (result is some(:voiceless))
+    == (not is_won
+      and @now < @dark_at
+      and @voice == 0
+      and @rays.is_empty()
+      and every goat in @herd.goats { @herd.fjord.at(goat.tile) is :pen or goat.memory.is_empty() })
+
   if @herd.is_all_home() { return :all_home }
   if @now >= @dark_at { return :dark }
   if @voice == 0 and @rays.is_empty() and not @herd.is_stirring() { return :voiceless }

@@ -21,6 +21,7 @@ pub type Herd {
     @home.count(counted => counted == i) == if @fjord.at(@goats[i].tile) is :pen { 1 } else { 0 }
   }
   claim every counted in @home { counted < @goats.size }
+  claim @home.size == @goats.count(goat => @fjord.at(goat.tile) is :pen)
 
 pub fn Herd.new(take fjord: Fjord, take goats: List<Goat>) -> Herd {
   require goats.all(goat => fjord.at(goat.tile) is :ledge)
@@ -28,13 +29,23 @@ pub fn Herd.new(take fjord: Fjord, take goats: List<Goat>) -> Herd {
   Herd { fjord, goats, home: [] }
 }
 
-pub fn Herd.is_all_home(self) -> Bool { @home.size == @goats.size }
+pub fn Herd.is_all_home(self) -> Bool {
+  claim result == every goat in @goats { @fjord.at(goat.tile) is :pen }
+
+  @home.size == @goats.size
+}
 
 // Returns the goats that aren't home yet.
 pub fn Herd.strays(self) -> List<Goat> { @goats.filter(goat => @fjord.at(goat.tile) is not :pen) }
 
 // Whether any goat that's still out has a call in mind.
-pub fn Herd.is_stirring(self) -> Bool { @strays().any(goat => goat.lure() is not none) }
+pub fn Herd.is_stirring(self) -> Bool {
+  claim result == any goat in @goats {
+    @fjord.at(goat.tile) is not :pen and not goat.memory.is_empty()
+  }
+
+  @strays().any(goat => goat.lure() is not none)
+}
 
 // What one tick does to a goat. One that's home stays as it is.
 pub spec fn has_responded(fjord: Fjord, before: Goat, after: Goat, rays: [Ray], now: Int) -> Bool {

@@ -9,6 +9,8 @@ pub table headline(ending: Ending) -> Str {
 
 // The goats that are home come first, in the order that they arrived.
 pub fn goat_lines(game: Evening) -> List<Text> {
+  claim result.size == game.herd.goats.size
+
   herd = game.herd
   var lines = herd.home.map(index => "✓ {herd.goats[index].name.title} is in the pen")
   for stray in herd.strays() { lines.push("✗ {stray.name.title} is still on the ledges") }

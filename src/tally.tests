@@ -9,3 +9,9 @@ test "the tally names each goat once, and gives the voice that's left" {
     == ["✓ Bruse is in the pen", "✓ Clover is in the pen", "✗ Astrid is still on the ledges"]
   expect totals(game) == ["Goats home: 2 of 3", "Voice left: 7 of 10, after 1 call"]
 }
+
+test headline {
+  :all_home  => "Every goat is home"
+  :dark      => "Night has fallen"
+  :voiceless => "Your voice is gone"
+}
