@@ -1,6 +1,6 @@
 // One evening's play: the boat, the voice, the calls that are in the air, and the coming dusk.
 import ./fjord { Fjord, find_mark }
-import ./goat { Goat, Name }
+import ./goat { Goat, Name, memory_ticks }
 import ./grid { Compass, Tile }
 import ./herd { Herd, has_responded }
 import ./sound { Bearing, Ray, Strength, is_aloft }
@@ -45,9 +45,28 @@ pub type Evening {
   claim @herd.fjord.at(@boat) is :water
   // No ray is ever in the rock, and so by Ray.advanced's claim, none gets through it.
   claim every ray in @rays { is_aloft(@herd.fjord, ray) }
+  // Until the first call, there's nothing to hear or to remember.
+  claim if @calls.is_empty() {
+    @rays.is_empty() and every goat in @herd.goats { goat.memory.is_empty() }
+  }
+  // Nothing tops up the voice, takes back a call, puts off the dark or moves the land.
+  claim every method {
+    @full_voice == old @full_voice
+      and (old @calls).is_prefix_of(@calls)
+      and @dark_at == old @dark_at
+      and @herd.fjord == old @herd.fjord
+  }
+  // Goats and time move only in a tick, and rays only there and in a call.
+  claim every method except [tick] { @herd == old @herd and @now == old @now }
+  claim every method except [tick, call] { @rays == old @rays }
+  claim every method except [call] { @calls == old @calls }
+
+// The goats' claims count in ticks.
+claim memory_ticks == 3 * ticks_per_second
 
 pub fn Evening.new(level: Level) -> Evening {
   claim result.voice == level.voice and result.rays.is_empty()
+  claim result.calls.is_empty() and result.now == 0 and result.herd.home.is_empty()
 
   goats = Name.all.filter_map(name => {
     find_mark(level.map, name.initial).map(tile => Goat.new(name, tile))
@@ -93,7 +112,6 @@ pub fn Evening.can_call(self, call: Call) -> Bool {
 }
 
 pub fn Evening.call(edit self, call: Call) {
-  claim @herd == old @herd
   claim if (old self).can_call(call) {
     @calls == old @calls + [call] and @rays == old @rays + sound.arc(@boat, @aim, call.strength)
   } else {
@@ -109,8 +127,6 @@ pub fn Evening.call(edit self, call: Call) {
 
 pub fn Evening.tick(edit self) {
   claim @voice == old @voice and @herd.goats.size == old @herd.goats.size
-
-  claim @herd.fjord == old @herd.fjord
 
   // The tally doesn't change once the evening is over.
   claim if (old self).ending() is not none { self == old self }

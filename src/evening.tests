@@ -139,6 +139,15 @@ test "a call needs a breath, and enough voice" {
   expect evening.voice == 1 and evening.aim == 270
 }
 
+test "a call can be sent with just the voice that it costs, but not with less" {
+  (call, cost) = each((Call.shout, 3), (Call.murmur, 1))
+  voice = Size(each(0..5))
+  var evening = evening_on(shore, voice)
+  evening.call(call)
+  expect evening.voice == if voice >= cost { voice - cost } else { voice }
+  expect evening.rays.is_empty() == (voice < cost)
+}
+
 test "the last of the voice can still bring a goat home" {
   var evening = evening_on(shore, voice: 1)
   evening.call(:murmur)
