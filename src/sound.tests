@@ -78,6 +78,25 @@ test "even as a shout dies, no point between two of its rays is beyond their rea
   }
 }
 
+// A goat that stands hears the rays on its tile, so this is every place where one could stand.
+test "in the open, a ray of a shout stops on every tile whose center its arc sweeps" {
+  aim = 15 * each(0..24)
+  sea = Fjord.new(("~".repeat(121) + "\n").repeat(121))
+  var reached = Set<Tile>()
+  for ray in arc(Tile { x: 60, y: 60 }, aim, Call.shout.strength) {
+    for later in ray.course(sea)[1..] { reached.add(later.position.tile()) }
+  }
+
+  for y in -59..=59 {
+    for x in -59..=59 {
+      off_aim = F64(x).atan2(F64(-y)) - F64(aim).to_radians()
+      if 0 < x * x + y * y <= 59 * 59 and off_aim.cos() >= 15.001.to_radians().cos() {
+        expect reached.has(Tile { x: 60 + x, y: 60 + y })
+      }
+    }
+  }
+}
+
 const cave = """
   AAA#AAA
   AA◤~◥AA
