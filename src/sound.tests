@@ -48,11 +48,28 @@ test "a ray that would cut through a thin tip between two ticks is reflected" {
   expect Ray { position, velocity, strength: 9 }.advanced(fjord)?.comes_from() == :east
 }
 
-test "of two faces that a ray would cross in one tick, the nearer reflects it" {
+test "in a corner, the wall that a ray reaches first reflects it" {
   (x, y, velocity) =
     each((900, 1000, Vector { x: 362, y: -362 }), (1000, 900, Vector { x: -362, y: 362 }))
   ray = Ray { position: Vector { x, y }, velocity: Vector { x: 362, y: 362 }, strength: 9 }
   expect ray.advanced(Fjord.new("~#\n##"))?.velocity == velocity
+}
+
+// The ray would go in and out of one thin tip, and then into another.
+test "of two faces that a ray would cross in one tick, the nearer reflects it" {
+  (map, y, dy) = each(("◢\n◣", 700, 512), ("◤\n◥", 1348, -512))
+  ray = Ray { position: Vector { x: 100, y }, velocity: Vector { x: 0, y: dy }, strength: 9 }
+  expect ray.advanced(Fjord.new(map))?.velocity == Vector { x: -512, y: 0 }
+}
+
+test "a reflected ray spends the rest of its tick on the way back" {
+  ray = Ray {
+    position: Vector { x: 900, y: 100 },
+    velocity: Vector { x: 443, y: 256 },
+    strength: 9,
+  }
+
+  expect ray.advanced(Fjord.new("~#"))?.position == Vector { x: 705, y: 356 }
 }
 
 test "a ray that leaves the map is lost" { expect course_in_hall(4, 5, 180.0).size == 4 }
