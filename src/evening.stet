@@ -59,7 +59,7 @@ pub type Evening {
   // Goats and time move only in a tick, and rays only there and in a call.
   claim every method except [tick] { @herd == old @herd and @now == old @now }
   claim every method except [tick, call] { @rays == old @rays }
-  claim every method except [call] { @calls == old @calls }
+  claim every method except [call] { @calls == old @calls and @next_call_at == old @next_call_at }
 
 // The goats' claims count in ticks.
 claim memory_ticks == 3 * ticks_per_second
