@@ -1,3 +1,5 @@
+import ./evening { Level }
+
 fn picture(game: Evening) -> Frame {
   var frame = Frame.new((80, 20))
   draw(edit frame, game)
@@ -45,4 +47,47 @@ test "the aim is dotted, and leaves the cliffs whole" {
   cliffs = picture(game).text().count("▀")
   for _ in 0..each(1..8) { game.turn(:right) }
   expect picture(game).text().contains("•") and picture(game).text().count("▀") == cliffs
+}
+
+fn evening_on(map: Str) -> Evening {
+  Evening.new(Level { title: "", hint: "", voice: 9, daylight_seconds: 60, map })
+}
+
+// The run of cells in this row that has the mark, and the column where the mark is.
+fn find_drawn(game: Evening, row: Int, mark: Str) -> (tui.Run, Int)? {
+  frame = picture(game)
+  (before, some(_)) = frame.text().lines()[row].cut_text(mark) else return none
+  (try frame.runs()[row].first_where(run => run.text.contains(mark)), tui.display_width(before))
+}
+
+test "the boat and a goat are drawn in their columns, at two cells to a tile" {
+  game = Evening.new(levels.all[0])
+  expect find_drawn(game, 16, "🚣")?.1 == 36 and find_drawn(game, 8, "🐐")?.1 == 22
+}
+
+test "an arrow points the way that it stands for" {
+  expect Compass.all.map(way => arrow(way)).join("") == "↑↗→↘↓↙←↖"
+}
+
+test "a goat's label is yellow for a call, and pink for an echo" {
+  (level, label, color) = each((0, "A↓", direct_color), (1, "A↑", echo_color))
+  game = after_shout(level, 44)
+  row = game.herd.goats[0].tile.y - 1
+  expect find_drawn(game, row, label)?.0.style.color == color.color()
+}
+
+test "an arc is yellow until it's reflected, and then pink" {
+  (ticks, color) = each((4, direct_color), (10, echo_color))
+  var game = evening_on("#####\n~~~~~\n~~~~~\n~~~~~\n~~@~~\nA~~~~")
+  game.call(:shout)
+  for _ in 0..ticks { game.tick() }
+  dots = picture(game).runs().flatten().filter(run => run.text.char_list().any(is_braille))
+  expect not dots.is_empty() and dots.all(run => run.style.color == color.color())
+}
+
+test "goats that share a tile are labeled with their number" {
+  var game = evening_on(".....\n..A..\n..B..\n~~~~~\n~~@~~")
+  game.call(:shout)
+  for _ in 0..30 { game.tick() }
+  expect find_drawn(game, 1, "2↓")?.1 == 4
 }

@@ -15,3 +15,12 @@ test headline {
   :dark      => "Night has fallen"
   :voiceless => "Your voice is gone"
 }
+
+test "the tally lists a whole herd in the order that it came home" {
+  map = "..B..\n..D..\n..A..\n..C..\n..E..\n..=..\n~~@~~"
+  var game = Evening.new(Level { title: "", hint: "", voice: 10, daylight_seconds: 5, map })
+  game.call(:shout)
+  while game.ending() is none { game.tick() }
+  expect goat_lines(game)
+    == ["Eira", "Clover", "Astrid", "Dagny", "Bruse"].map(name => "✓ {name} is in the pen")
+}

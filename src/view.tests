@@ -154,3 +154,28 @@ test "whatever is pressed, the goats that are counted home are those in the pen"
     expect herd.home.size + herd.strays().size == herd.goats.size
   }
 }
+
+test "q quits from the menu and from a pause" {
+  var player = Player.at_menu()
+  player.press(each("", "\rp"))
+  expect not player.session.has_quit()
+  player.press("q")
+  expect player.session.has_quit()
+}
+
+test "a second of play is 25 ticks" {
+  var player = Player.new()
+  for _ in 0..200 {
+    player.session.advance(5ms)
+    _ = player.screen()
+  }
+
+  expect player.app.game.now == 25
+}
+
+test "a goat that follows an echo is said to" {
+  var player = Player.at_menu()
+  player.press("{down}\r")
+  player.press(" ", 44)
+  expect player.screen().contains("Astrid ↑ echo")
+}
