@@ -96,13 +96,6 @@ pub fn first_face(fjord: Fjord, from: Vector, to: Vector) -> Face? {
   last = Vector { x: max(from.x, to.x), y: max(from.y, to.y) }.tile()
   var crossed = List<Face>()
   for y in first.y..last.y + 1 {
-    invariant every face in crossed { is_in_way(fjord, face, from, to) }
-    invariant every tile: Tile {
-      if crossed.is_empty() and first.x <= tile.x <= last.x and first.y <= tile.y < y {
-        not is_blocked_by(fjord, tile, from, to)
-      }
-    }
-
     for x in first.x..last.x + 1 {
       invariant every face in crossed { is_in_way(fjord, face, from, to) }
       invariant every tile: Tile {
@@ -118,7 +111,6 @@ pub fn first_face(fjord: Fjord, from: Vector, to: Vector) -> Face? {
     }
   }
 
-  prove if crossed.is_empty() { meets_no_face(fjord, from, to) }
   prove if crossed.is_empty() and is_in_air(fjord, from) and is_short_way(from, to) {
     is_clear_way(fjord, from, to)
   } by {
@@ -136,14 +128,6 @@ fn crossed_faces(fjord: Fjord, tile: Tile, from: Vector, to: Vector) -> List<Fac
   crossed = faces.filter(face => face.is_crossed(from, to))
   prove every face in faces {
     if crossed.is_empty() { not is_crossed_by(face, from, to) }
-  }
-
-  prove every looks: Compass {
-    if crossed.is_empty() { not is_blocked_at(fjord, tile, looks, from, to) }
-  } by {
-    prove if has_face(fjord, tile, looks) {
-      any face in faces { is_face_of(face, tile, looks) }
-    }
   }
 
   crossed

@@ -98,9 +98,7 @@ pub fn Goat.listen(edit self, rays: [Ray], now: Size) {
   claim has_listened_in_order(old self, @memory, rays, now)
 
   @memory.retain(arrival => now - arrival.tick < memory_ticks)
-  for at, ray in rays {
-    invariant has_listened_in_order(old self, @memory, rays[..at], now)
-
+  for ray in rays {
     if ray.position.tile() == @tile { @hear(ray, now) }
   }
 }

@@ -87,7 +87,6 @@ pub fn Herd.advance(edit self, rays: [Ray], now: Size) {
   }
 
   for index in 0..@goats.size {
-    invariant @fjord == old @fjord and @goats.size == old @goats.size
     invariant every i in 0..index { has_responded(@fjord, (old @goats)[i], @goats[i], rays, now) }
     invariant every i in index..@goats.size { @goats[i] == (old @goats)[i] }
 

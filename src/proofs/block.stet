@@ -119,6 +119,8 @@ proof fn turn_is_possible(a: Point, b: Point, side: Int) {
   claim is_possible_turn(a, b, side)
 
   turn_fits_signs(a, b)
+
+  // Measuring along the diagonals doubles a turn, and so keeps its sign.
   turn_fits_signs(on_diagonals(a), on_diagonals(b))
   prove turn(on_diagonals(a), on_diagonals(b)) == 2 * turn(a, b)
 }
@@ -180,6 +182,7 @@ proof fn mix_is_between(a: Int, b: Int, along: Fraction) {
   claim if a > 0 and b > 0 { mix(a, b, along) > 0 }
   claim if a < 0 and b < 0 { mix(a, b, along) < 0 }
 
+  // Neither weight is negative.
   prove mix(a, b, along) == a * (along.whole - along.part) + b * along.part
 }
 
@@ -191,6 +194,8 @@ proof fn part_of_line_is_sealed(block: Block, a: Point, b: Point, along: Fractio
   claim is_within(point_along(a, b, along), tile_size * along.whole)
 
   (start, end, size) = (scaled(a, along.whole), point_along(a, b, along), tile_size * along.whole)
+
+  // Both ends are inside each of the block's four sides, so the point between them is too.
   prove is_within(start, size) and is_within(end, size) by {
     mix_is_between(a.x - tile_size, b.x - tile_size, along)
     mix_is_between(a.x + tile_size, b.x + tile_size, along)
@@ -210,7 +215,6 @@ proof fn part_of_line_is_sealed(block: Block, a: Point, b: Point, along: Fractio
   }
 
   prove turn(start, end) == turn(a, b) * along.part * along.whole
-  prove turn(start, end).sign() == turn(a, b).sign()
   turn_is_possible(start, end, turn(a, b))
   block_is_sealed(block, start, end, size, turn(a, b))
 }

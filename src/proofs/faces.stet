@@ -86,11 +86,6 @@ spec fn is_around(corner: Point, from: Vector, to: Vector) -> Bool {
 // A line whose ends are both short of a limit crosses an axis short of it too.
 proof fn crossing_is_short_of(limit: Int, a: Point, b: Point) {
   claim if a.y >= 0 > b.y and a.x <= limit and b.x <= limit { -turn(a, b) <= limit * (a.y - b.y) }
-
-  if a.y >= 0 > b.y and a.x <= limit and b.x <= limit {
-    mul_monotonic(a.x, limit, -b.y)
-    mul_monotonic(b.x, limit, a.y)
-  }
 }
 
 // Whether the line comes by the tile to the corner's southeast, and crosses this face of it.
@@ -123,6 +118,7 @@ proof fn stops_are_hits(a: Point, b: Point) {
     )
   }
 
+  // This is the same diagonal, crossed from its other side.
   claim if a.x + a.y <= tile_size < b.x + b.y { hits(:northwest, a, b) } by {
     crossing_is_short_of(
       tile_size,
@@ -178,20 +174,10 @@ proof fn no_face_is_hit(
 
   tile = Tile { x: corner.x + min(quarter.east, 0), y: corner.y + min(quarter.south, 0) }
   way = mirrored_way(looks, quarter)
-  prove if shows(view_of(block_at(fjord, corner), quarter), looks) {
-    has_face(fjord, tile, way)
-  } by {
-    cases quarter
-    cases looks
-  }
+  prove if shows(view_of(block_at(fjord, corner), quarter), looks) { has_face(fjord, tile, way) }
 
-  prove if hits(looks, a, b) { is_beside_way(tile, from, to) } by { cases quarter }
-  prove if hits(looks, a, b) { crosses(middle_of(tile, way), way, exact(from), exact(to)) } by {
-    cases quarter
-    cases looks
-  }
-
-  prove if is_beside_way(tile, from, to) { not is_blocked_at(fjord, tile, way, from, to) }
+  prove if hits(looks, a, b) { is_beside_way(tile, from, to) }
+  prove if hits(looks, a, b) { crosses(middle_of(tile, way), way, exact(from), exact(to)) }
 }
 
 proof fn quarter_is_passed(
@@ -206,11 +192,6 @@ proof fn quarter_is_passed(
   spec (a, b) = (seen_from(corner, from), seen_from(corner, to))
   claim not is_stopped_in(block_at(fjord, corner), quarter, a, b, tile_size, turn(a, b))
 
-  prove turn(mirrored(a, quarter), mirrored(b, quarter))
-      == if quarter.east == quarter.south { turn(a, b) } else { -turn(a, b) } by {
-    cases quarter
-  }
-
   stops_are_hits(mirrored(a, quarter), mirrored(b, quarter))
   no_face_is_hit(fjord, corner, quarter, :west, from, to)
   no_face_is_hit(fjord, corner, quarter, :north, from, to)
@@ -218,11 +199,6 @@ proof fn quarter_is_passed(
   no_face_is_hit(fjord, corner, quarter, :northwest, from, to)
   no_face_is_hit(fjord, corner, quarter, :southwest, from, to)
   no_face_is_hit(fjord, corner, quarter, :northeast, from, to)
-}
-
-proof fn air_is_in_block(fjord: Fjord, corner: Point, point: Vector) {
-  require is_in_air(fjord, point) and is_within(seen_from(corner, point), tile_size)
-  claim is_air_in(block_at(fjord, corner), seen_from(corner, point), tile_size)
 }
 
 proof fn block_is_in_air(fjord: Fjord, corner: Point, point: Point, scale: Int) {
@@ -250,8 +226,6 @@ proof fn faces_seal_rock(fjord: Fjord, from: Vector, to: Vector) {
   }
 
   (block, a, b) = (block_at(fjord, corner), seen_from(corner, from), seen_from(corner, to))
-  prove is_around(corner, from, to)
-  air_is_in_block(fjord, corner, from)
   quarter_is_passed(fjord, corner, :northwest, from, to)
   quarter_is_passed(fjord, corner, :northeast, from, to)
   quarter_is_passed(fjord, corner, :southwest, from, to)
@@ -266,8 +240,7 @@ proof fn faces_seal_rock(fjord: Fjord, from: Vector, to: Vector) {
   prove is_in_air_at(fjord, from, to, Fraction { part: 1, whole: 1 })
 }
 
+// A ray that waits in a corner goes from a point to itself.
 pub proof fn waiting_is_clear(fjord: Fjord, point: Vector) {
   claim if is_in_air(fjord, point) { is_clear_way(fjord, point, point) }
-
-  if is_in_air(fjord, point) { faces_seal_rock(fjord, point, point) }
 }
