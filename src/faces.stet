@@ -21,6 +21,9 @@ pub fn edge_of(tile: Tile, way: Compass) -> Vector {
 }
 
 pub fn Vector.tile(self) -> Tile {
+  // An edge belongs to the tile to its east or south.
+  claim 0 <= @x - result.x * tile_size < tile_size and 0 <= @y - result.y * tile_size < tile_size
+
   Tile { x: @x.floor_div(tile_size), y: @y.floor_div(tile_size) }
 }
 
