@@ -14,7 +14,7 @@
 - Calls are aimed. A call spreads 15 degrees to each side of its aim, and each key turns the aim by 15 degrees.
 - Sound travels 12.5 tiles a second, and weakens as it goes. With nothing in the way, a shout carries 60 tiles and a murmur 25. What leaves the map is lost.
 - A call has no strength left at the very end of its range, so a goat that's exactly 60 or 25 tiles off hears it only if it's due east or south.
-- Only rock reflects or blocks a call. It passes over ravines, the cliffs below the ledges, the pen and the goats.
+- Only rock reflects or blocks a call, and two rocks that touch at their tips leave no gap. A call passes over ravines, the cliffs below the ledges, the pen and the goats.
 - A goat remembers an arrival for three seconds. Of two that are equally strong, it follows the later. If they came in the same tick, it keeps to the one that it heard first.
 - A standing goat hears what's on its tile. One that steps also hears, at that moment, what's on the tile that it takes, and on a diagonal what's within a third of a tile of the corner that it crosses. What it meets during a step steers only its later steps.
 - A goat takes a step every 0.6 seconds, in one of eight directions. If that step is barred, it stands, and doesn't slide along the edge.

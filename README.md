@@ -18,21 +18,38 @@ It needs a UTF-8 terminal of at least 80 by 24, whose font has 🐐 and 🚣.
 A call spreads as a yellow arc, and its echoes are pink. A goat walks toward the strongest one that has reached it in the last three seconds. A direct call drowns its own echo, so to lead a goat away from you, aim past it at the rock. The evening ends with a tally when every goat is home, night falls or your voice is gone.
 
 ## What's proved
-- At each tick, a goat that's still out hears every ray of a call that's on its tile. If it steps, it also hears those on its new tile, and on a diagonal those within a third of a tile of the corner. It hears nothing else.
-- It remembers each arrival for three seconds. With none in mind, it stands still.
-- It steps only toward the strongest arrival that it remembered before the step. Rounding that arrival's direction to a point of the compass is only tested.
-- It's always on a ledge or in the pen, and moves one tile at a time, so it stops at a cliff's edge.
-- A goat that's in the pen stays there and is counted exactly once, and no other goat is counted.
-- Every reflection takes at least a quarter of a call's strength.
+The proofs are about the rules, on any map. They follow each ray of a call, and not the arc that the rays make together.
+
+Calls
+- A call starts at the boat, at its full strength. Each of its rays goes on, tick by tick, until it's off the map or has no strength left, and there are no other rays.
+- No ray gets into the rock or cuts through it, however thin the tip: the whole line from where it is to where it is a tick later is in the air.
+- Only a face of rock turns a ray, and it does so as a mirror. Every reflection takes at least a quarter of its strength.
 - The voice that's left and the cost of the calls that were sent add up to the voice that you began with.
 
-## What's only tested
-- Where a call meets the rock, which way its echo goes, and that no call gets through.
-- That a call's rays are close and slow enough that it can't pass through a goat unheard, and that the later of two equally strong arrivals wins.
-- That each evening can be won, with half of its voice and daylight.
-- How a goat cuts corners, rowing, when an evening ends, the tally's words, the screen and the keys.
+Goats
+- A goat begins with nothing in mind. At each tick, one that's still out hears every ray that's on its tile. If it steps, it also hears those on its new tile, and on a diagonal those within a third of a tile of the corner. It hears nothing else.
+- It remembers each arrival for three seconds, with its strength, whether it was an echo, and its direction to within 23 degrees. With none in mind, it stands still.
+- At each stride, it steps toward the strongest arrival that it remembered before the step, or stands if that way is barred. Of two that are equally strong it follows the later, and within a tick the one that it heard first.
+- It's always on a ledge or in the pen, and moves one tile at a time, so it stops at a cliff's edge. It can cut a corner if there's footing on either side, but can't leap between two tips.
+- A goat that's in the pen stays there and is counted exactly once, and no other goat is counted.
 
-Arithmetic and indexes that aren't proved safe are checked at run time.
+The evening
+- It's won just when every goat is in the pen. Otherwise it ends at dark, or once there's no voice left, no call in the air and none in a stray's mind. After that, time stops.
+- Rowing and aiming change nothing about the goats, the calls or the voice.
+
+## What's only tested
+- That no call slips between two rocks that touch only at their tips.
+- Which face reflects a ray that would cross two in one tick, and how far back the echo gets in that tick.
+- A call's aim, spread and speed, and that a shout carries 60 tiles and a murmur 25.
+- That a call's rays are close and slow enough that it can't pass through a goat unheard.
+- That each evening can be won, with half of its voice and daylight.
+- Reading a map, what a call costs, when one may be sent, the length of a stride, and rowing.
+- The tally's words, the screen, the keys and the pace of play.
+
+## What's checked at run time
+- That no new ray is faster than sound along either axis, which the proof about rock relies on.
+- That a map has only known marks, a boat on the water and its goats on ledges.
+- Arithmetic and indexes that aren't proved safe. The proofs say nothing about a tick in which one of those checks fails.
 
 ## The code
-The rules know nothing about the terminal. From the ground up, they're in src/ as grid, fjord, faces, sound, goat, herd and evening, and levels has the maps. scenery, scene and tally turn an evening into cells and words, view has the screens and the keys, and app says which screen is up.
+The rules know nothing about the terminal. From the ground up, they're in src/ as grid, fjord, faces, sound, goat, herd and evening, and levels has the maps. src/proofs/ shows why the faces seal the rock. scenery, scene and tally turn an evening into cells and words, view has the screens and the keys, and app says which screen is up.
