@@ -43,8 +43,8 @@ const solutions: List<List<Move>> = [
   ],
 ]
 
-// Plays at a person's pace, with three seconds to think, and waits for the goats to settle.
-fn Evening.play(edit self, move: Move) {
+// Plays at a person's pace, with three seconds to think.
+fn Evening.send(edit self, move: Move) {
   (x, y, aim, call) = move
   while @boat != Tile { x, y } and @ending() is none {
     @row(
@@ -56,6 +56,11 @@ fn Evening.play(edit self, move: Move) {
   while @aim != aim { @turn(:right) }
   for _ in 0..75 { @tick() }
   @call(call)
+}
+
+// This also waits for the goats to settle.
+fn Evening.play(edit self, move: Move) {
+  @send(move)
   while @ending() is none and (@herd.is_stirring() or not @rays.is_empty()) { @tick() }
 }
 
@@ -161,4 +166,21 @@ test "a ray that ends a tick on the corner of a rock is reflected, and doesn't g
   course = ray.course(Fjord.new(answering_wall.map))
   expect course[64].position == Vector { x: 32 * 1024, y: 19 * 1024 }
   expect course[64].reflections == 1 and course[65].reflections == 2
+}
+
+test "a goat hears an echo that comes out of a corner" {
+  (x, y, name, from, strength) =
+    each((4, 9, Name.bruse, Compass.west, 46), (1, 6, Name.astrid, Compass.northwest, 53))
+  var game = Evening.new(two_shores)
+  game.send((x, y, 15, :shout))
+  for _ in 0..80 { game.tick() }
+  lure = game.goat(name).lure()
+  expect lure?.from == from and lure?.strength == strength
+}
+
+// It meets the flat rock a hundredth of a tile from the islet's slanted face.
+test "a ray that's reflected at the foot of a slant doesn't get past the slant" {
+  ray = sound.arc(Tile { x: 37, y: 17 }, 240, Call.shout.strength)[42]
+  course = ray.course(Fjord.new(answering_wall.map))
+  expect course[8].velocity == Vector { x: -264, y: -439 } and course[8].reflections == 2
 }
