@@ -88,6 +88,18 @@ pub fn Ray.advanced(self, fjord: Fjord) -> Ray? {
     }
   }
 
+  // An echo comes off the face itself. It's at the mirror image of where the ray would have been,
+  // unless another face is in the way of that and reflects it too.
+  claim if first_face(fjord, @position, @position.plus(@velocity)) is some(face)
+      and result is some(echo) {
+    image = face.mirror_point(@position.plus(@velocity))
+    if first_face(fjord, @position, image) is none {
+      echo.position == image
+    } else {
+      echo.reflections >= @reflections + 2
+    }
+  }
+
   // It never gets into the rock, or through any of it between two ticks.
   claim if is_aloft(fjord, self) and result is some(next) {
     is_aloft(fjord, next) and is_clear_way(fjord, @position, next.position)

@@ -157,10 +157,8 @@ fn is_inside_rock(fjord: Fjord, point: Vector) -> Bool {
   }
 }
 
-test "among any rocks, a ray stays out of them and weakens at each turn" (
-  picks: [u8; 25],
-  aim: Bearing,
-) {
+// Five tiles by five, with water in the middle.
+fn rocks(picks: [u8; 25]) -> Fjord {
   marks = "~~~#◢◣◤◥".char_list()
   var map = ""
   for i, pick in picks {
@@ -168,7 +166,14 @@ test "among any rocks, a ray stays out of them and weakens at each turn" (
     if i % 5 == 4 { map.push('\n') }
   }
 
-  fjord = Fjord.new(map)
+  Fjord.new(map)
+}
+
+test "among any rocks, a ray stays out of them and weakens at each turn" (
+  picks: [u8; 25],
+  aim: Bearing,
+) {
+  fjord = rocks(picks)
   for ray in arc(Tile { x: 2, y: 2 }, aim, 200) {
     course = ray.course(fjord)
     for i in 1..course.size {
@@ -177,4 +182,29 @@ test "among any rocks, a ray stays out of them and weakens at each turn" (
       expect after.velocity == before.velocity or 4 * after.strength <= 3 * before.strength
     }
   }
+}
+
+// Mirrors work the same both ways. This knows nothing about faces, or how many a ray meets.
+test "among any rocks, a ray that's sent back returns to where it was a tick ago" (
+  picks: [u8; 25],
+  aim: Bearing,
+) {
+  fjord = rocks(picks)
+  for ray in arc(Tile { x: 2, y: 2 }, aim, 200) {
+    course = ray.course(fjord)
+    for i in 1..course.size {
+      (before, after) = (course[i - 1], course[i])
+      if is_aimed_at_corner(before) or fjord.at(after.position.tile()) is :beyond { continue }
+      velocity = Vector { x: -after.velocity.x, y: -after.velocity.y }
+      expect Ray { ..after, velocity, strength: 200 }.advanced(fjord)?.position == before.position
+    }
+  }
+}
+
+// Where two faces meet, either may reflect a ray that hits the very point.
+fn is_aimed_at_corner(ray: Ray) -> Bool {
+  Ray { position, velocity, .. } = ray
+  x = (position.x + velocity.x / 2 + 512).floor_div(1024) * 1024
+  y = (position.y + velocity.y / 2 + 512).floor_div(1024) * 1024
+  (x - position.x) * velocity.y == (y - position.y) * velocity.x
 }
