@@ -66,6 +66,10 @@ pub spec fn is_clear_way(fjord: Fjord, from: Vector, to: Vector) -> Bool {
   }
 }
 
+pub spec fn span(from: Vector, to: Vector) -> Int {
+  max((to.x - from.x).abs(), (to.y - from.y).abs())
+}
+
 pub spec fn is_short_way(from: Vector, to: Vector) -> Bool {
   (to.x - from.x).abs() < tile_size and (to.y - from.y).abs() < tile_size
 }
@@ -200,5 +204,12 @@ pub fn Face.mirror_velocity(self, velocity: Vector) -> Vector {
 }
 
 pub fn Face.mirror_point(self, point: Vector) -> Vector {
+  claim @height(result) == -@height(point) and @sideways(result) == @sideways(point)
+
+  // Seen from in front of the face, the image is no farther off than the point behind it.
+  claim every from: Vector {
+    if is_crossed_by(self, from, point) { span(from, result) <= span(from, point) }
+  }
+
   @middle.plus(@mirror_velocity(point.minus(@middle)))
 }

@@ -1,5 +1,5 @@
 // A call is a fan of rays, whose tips make an arc. Each ray travels and is reflected by itself.
-import ./faces { Vector, center_of, first_face, is_clear_way, is_in_air, tile_size }
+import ./faces { Face, Vector, center_of, first_face, is_clear_way, is_in_air, span, tile_size }
 import ./fjord { Fjord }
 import ./grid { Compass, Tile, points_along }
 
@@ -63,41 +63,46 @@ pub fn Ray.is_near(self, point: Vector) -> Bool {
   (@position.x - point.x).abs() + (@position.y - point.y).abs() <= ray_reach
 }
 
+// What's left of a strength when each of these reflections has taken a quarter of it.
+spec fn weakened(strength: Int, reflections: Int) -> Int {
+  if reflections <= 0 { strength } else { weakened(strength, reflections - 1) * 3 / 4 }
+}
+
 // Returns the ray a tick later, or none if it has died away or left the map.
 pub fn Ray.advanced(self, fjord: Fjord) -> Ray? {
   // A ray never holds its strength, so no echo rings for ever.
   claim if result is some(next) { next.strength < @strength }
 
-  // Either it flies straight on, or it's reflected and loses at least a quarter of its strength.
+  // The tick takes 1 of its strength, and every reflection a quarter.
   claim if result is some(next) {
-    if first_face(fjord, @position, @position.plus(@velocity)) is none {
-      next == Ray { ..self, position: @position.plus(@velocity), strength: @strength - 1 }
-    } else {
-      next.reflections == @reflections + 1 and 4 * next.strength <= 3 * @strength
-    }
+    next.strength == weakened(@strength - 1, next.reflections - @reflections)
   }
 
-  // It goes on until it's off the map or has no strength left, and an echo leaves as from a mirror.
-  claim match first_face(fjord, @position, @position.plus(@velocity)) {
-    _ if fjord.at(@position.tile()) is :beyond => result is none
-    none => (result is none) == (@strength == 1)
-    some(face) => match result {
-      none => @strength <= 2
-      some(echo) => echo.strength == (@strength - 1) * 3 / 4
-        and echo.velocity == face.mirror_velocity(@velocity)
-    }
+  // With nothing in its way, it flies straight on until it's off the map or has no strength left.
+  claim if fjord.at(@position.tile()) is :beyond or @strength == 1 {
+    result is none
+  } else if first_face(fjord, @position, @position.plus(@velocity)) is none {
+    result == some(Ray { ..self, position: @position.plus(@velocity), strength: @strength - 1 })
   }
 
-  // An echo comes off the face itself. It's at the mirror image of where the ray would have been,
+  // An echo comes off the face itself. It's the mirror image of what the ray would have been,
   // unless another face is in the way of that and reflects it too.
   claim if first_face(fjord, @position, @position.plus(@velocity)) is some(face)
       and result is some(echo) {
     image = face.mirror_point(@position.plus(@velocity))
     if first_face(fjord, @position, image) is none {
       echo.position == image
+        and echo.velocity == face.mirror_velocity(@velocity)
+        and echo.reflections == @reflections + 1
     } else {
       echo.reflections >= @reflections + 2
     }
+  }
+
+  // Only a face that's in its way reflects it, and it ends there only for want of strength.
+  claim before Ray.reflected(_, face) { last first_face returned some(face) }
+  claim if result is none and fjord.at(@position.tile()) is not :beyond and @strength > 1 {
+    Ray.reflected returned none
   }
 
   // It never gets into the rock, or through any of it between two ticks.
@@ -107,17 +112,41 @@ pub fn Ray.advanced(self, fjord: Fjord) -> Ray? {
 
   if fjord.at(@position.tile()) is :beyond { return none }
 
-  ahead = @position.plus(@velocity)
   strength = try Strength.of(@strength - 1)
-  face = first_face(fjord, @position, ahead) else return Ray { ..self, position: ahead, strength }
+  var next = Ray { ..self, position: @position.plus(@velocity), strength }
+  spec flown = next
 
-  // In a corner, the rebound would end in another face. The ray waits, and meets that one next.
-  rebound = face.mirror_point(ahead)
-  proof faces.waiting_is_clear(fjord, @position)
+  // In a corner, the echo from one face can end behind another.
+  while first_face(fjord, @position, next.position) is some(face) {
+    invariant span(@position, next.position) <= span(@position, flown.position)
+    invariant if is_aloft(fjord, self) {
+      next.velocity.x.abs() <= speed and next.velocity.y.abs() <= speed
+    }
+
+    invariant next == flown
+      or (first_face(fjord, @position, flown.position) is some(first)
+        and (flown.reflected(first) == some(next)
+          or (first_face(fjord, @position, first.mirror_point(flown.position)) is not none
+            and next.reflections >= @reflections + 2)))
+
+    next = try next.reflected(face)
+  }
+
+  next
+}
+
+// Turns a ray that has gone behind a face into its echo, unless that would have no strength.
+fn Ray.reflected(self, face: Face) -> Ray? {
+  claim match result {
+    none => @strength == 1
+    some(echo) => echo.position == face.mirror_point(@position)
+      and echo.velocity == face.mirror_velocity(@velocity)
+  }
+
   Ray {
-    position: if first_face(fjord, @position, rebound) is none { rebound } else { @position },
+    position: face.mirror_point(@position),
     velocity: face.mirror_velocity(@velocity),
-    strength: try Strength.of(strength * 3 / 4),
+    strength: try Strength.of(@strength * 3 / 4),
     reflections: @reflections + 1,
   }
 }

@@ -48,11 +48,24 @@ test "a ray that would cut through a thin tip between two ticks is reflected" {
   expect Ray { position, velocity, strength: 9 }.advanced(fjord)?.comes_from() == :east
 }
 
-test "in a corner, the wall that a ray reaches first reflects it" {
-  (x, y, velocity) =
-    each((900, 1000, Vector { x: 362, y: -362 }), (1000, 900, Vector { x: -362, y: 362 }))
-  ray = Ray { position: Vector { x, y }, velocity: Vector { x: 362, y: 362 }, strength: 9 }
-  expect ray.advanced(Fjord.new("~#\n##"))?.velocity == velocity
+test "in a square corner, both walls reflect a ray in one tick, and send it back" {
+  (x, y) = each((900, 1000), (1000, 900))
+  ray = Ray { position: Vector { x, y }, velocity: Vector { x: 362, y: 362 }, strength: 17 }
+  expect ray.advanced(Fjord.new("~#\n##")) == Ray {
+    position: Vector { x: 2048 - x - 362, y: 2048 - y - 362 },
+    velocity: Vector { x: -362, y: -362 },
+    strength: 9,
+    reflections: 2,
+  }
+}
+
+// One ray meets the floor and then the slant, and the other the slant and then the floor.
+test "in a wide corner, the face that a ray reaches first reflects it first" {
+  (position, velocity, echo) = each(
+    (Vector { x: 900, y: 1000 }, Vector { x: 490, y: 130 }, Vector { x: 130, y: -490 }),
+    (Vector { x: 1100, y: 900 }, Vector { x: -130, y: 490 }, Vector { x: -490, y: -130 }),
+  )
+  expect Ray { position, velocity, strength: 9 }.advanced(Fjord.new("~◢\n##"))?.velocity == echo
 }
 
 // The ray would go in and out of one thin tip, and then into another.

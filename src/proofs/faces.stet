@@ -239,8 +239,3 @@ proof fn faces_seal_rock(fjord: Fjord, from: Vector, to: Vector) {
 
   prove is_in_air_at(fjord, from, to, Fraction { part: 1, whole: 1 })
 }
-
-// A ray that waits in a corner goes from a point to itself.
-pub proof fn waiting_is_clear(fjord: Fjord, point: Vector) {
-  claim if is_in_air(fjord, point) { is_clear_way(fjord, point, point) }
-}
