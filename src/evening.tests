@@ -175,3 +175,13 @@ test "rowing takes time, and stops at the shore, a rock or the edge of the map" 
 
   expect evening.boat == Tile { x, y }
 }
+
+// One ray of this shout ends a tick exactly where the rocks to the goat's north and west touch.
+test "a goat that's walled in by four rocks hears nothing" {
+  sea = "~".repeat(14)
+  var evening = evening_on("@{sea}~\n" + "~{sea}~\n".repeat(27) + "{sea}~#~\n{sea}#A#\n{sea}~#~")
+  while evening.aim != 165 { evening.turn(:right) }
+  evening.call(:shout)
+  evening.wait(70)
+  expect evening.herd.goats[0].lure() is none
+}
