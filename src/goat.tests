@@ -106,3 +106,22 @@ test "a goat that cuts a corner hears a ray at the corner, but not one farther o
   goat = goat_that_stepped(135.0, Ray { ..ray(315.0, 50), position })
   expect goat.tile == Tile { x: 0, y: 0 } and goat.lure()?.strength == strength
 }
+
+// These are all the rocks that wall each side of a tile. Many of the rays end a tick on its
+// corners.
+test "a goat hears nothing from beyond rocks that touch at their tips, whatever their shapes" {
+  (north, south) = (each('#', '◢', '◣'), each('#', '◤', '◥'))
+  (west, east) = (each('#', '◢', '◥'), each('#', '◣', '◤'))
+  fjord = Fjord.new("~{north}~\n{west}.{east}\n~{south}~")
+  var goat = Goat.new(:astrid, start)
+  for way in Compass.all.filter(way => way.is_diagonal()) {
+    for x in -4..=4 {
+      for y in -4..=4 {
+        velocity = Vector { x: 128 * x, y: 128 * y }
+        goat.listen(Ray { ..Ray.new(start.toward(way), 0.0, 20), velocity }.course(fjord), 0)
+      }
+    }
+  }
+
+  expect goat.memory.is_empty()
+}
