@@ -34,7 +34,7 @@ pub fn Goat.new(name: Name, tile: Tile) -> Goat {
 spec fn is_met(ray: Ray, from: Tile, to: Tile) -> Bool {
   dx = ray.position.x - (from.x + to.x + 1) * (tile_size / 2)
   dy = ray.position.y - (from.y + to.y + 1) * (tile_size / 2)
-  ray.position.tile() == from or ray.position.tile() == to or 3 * (dx.abs() + dy.abs()) <= tile_size
+  ray.tile() == from or ray.tile() == to or 3 * (dx.abs() + dy.abs()) <= tile_size
 }
 
 pub spec fn is_made_by(arrival: Arrival, ray: Ray, now: Int) -> Bool {
@@ -54,7 +54,7 @@ pub spec fn is_heard_after(earlier: [Arrival], rays: [Ray], memory: [Arrival], n
 // The order matters, since it breaks a tie within a tick.
 pub spec fn has_listened_in_order(before: Goat, memory: [Arrival], rays: [Ray], now: Int) -> Bool {
   recent = before.memory.filter(arrival => now - arrival.tick < memory_ticks)
-  is_heard_after(recent, rays.filter(ray => ray.position.tile() == before.tile), memory, now)
+  is_heard_after(recent, rays.filter(ray => ray.tile() == before.tile), memory, now)
 }
 
 // What it meets during a step comes after all that it had heard before.
@@ -68,7 +68,7 @@ pub spec fn has_met_in_order(
 ) -> Bool {
   is_heard_after(
     heard,
-    rays.filter(ray => is_met(ray, from, to) and ray.position.tile() != from),
+    rays.filter(ray => is_met(ray, from, to) and ray.tile() != from),
     memory,
     now,
   )
@@ -99,7 +99,7 @@ pub fn Goat.listen(edit self, rays: [Ray], now: Size) {
 
   @memory.retain(arrival => now - arrival.tick < memory_ticks)
   for ray in rays {
-    if ray.position.tile() == @tile { @hear(ray, now) }
+    if ray.tile() == @tile { @hear(ray, now) }
   }
 }
 
@@ -161,7 +161,7 @@ pub fn Goat.walk(edit self, fjord: Fjord, rays: [Ray], now: Size) {
   }
 
   claim every ray in rays {
-    if is_met(ray, old @tile, @tile) and ray.position.tile() != old @tile {
+    if is_met(ray, old @tile, @tile) and ray.tile() != old @tile {
       any arrival in @memory { is_made_by(arrival, ray, now) }
     }
   }
@@ -182,8 +182,8 @@ pub fn Goat.walk(edit self, fjord: Fjord, rays: [Ray], now: Size) {
 
 // A diagonal step goes through a corner, which an arc can cross with no ray on either tile.
 fn is_stepped_into(ray: Ray, from: Tile, way: Compass) -> Bool {
-  claim result == (is_met(ray, from, from.toward(way)) and ray.position.tile() != from)
+  claim result == (is_met(ray, from, from.toward(way)) and ray.tile() != from)
 
-  tile = ray.position.tile()
+  tile = ray.tile()
   tile == from.toward(way) or (tile != from and ray.is_near(edge_of(from, way)))
 }

@@ -72,7 +72,7 @@ pub fn Herd.advance(edit self, rays: [Ray], now: Size) {
 
   // A goat that no call has reached stays where it is.
   claim every i, goat in old @goats {
-    if goat.memory.is_empty() and not rays.any(ray => ray.position.tile() == goat.tile) {
+    if goat.memory.is_empty() and not rays.any(ray => ray.tile() == goat.tile) {
       @goats[i].tile == goat.tile
     }
   }
@@ -80,7 +80,7 @@ pub fn Herd.advance(edit self, rays: [Ray], now: Size) {
   // No ray shares a tile with a goat that's still out, and goes unheard.
   claim every goat in @goats {
     every ray in rays {
-      if @fjord.at(goat.tile) is not :pen and ray.position.tile() == goat.tile {
+      if @fjord.at(goat.tile) is not :pen and ray.tile() == goat.tile {
         any arrival in goat.memory { is_made_by(arrival, ray, now) }
       }
     }

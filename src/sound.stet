@@ -1,5 +1,7 @@
 // A call is a fan of rays, whose tips make an arc. Each ray travels and is reflected by itself.
-import ./faces { Face, Vector, center_of, first_face, is_clear_way, is_in_air, span, tile_size }
+import ./faces {
+  Face, Vector, center_of, edge_of, first_face, is_clear_way, is_in_air, span, tile_size,
+}
 import ./fjord { Fjord }
 import ./grid { Compass, Tile, points_along }
 
@@ -57,6 +59,24 @@ pub fn Ray.comes_from(self) -> Compass {
   claim if @velocity.x != 0 or @velocity.y != 0 { points_along(result, -@velocity.x, -@velocity.y) }
 
   Compass.nearest(-@velocity.x, -@velocity.y)
+}
+
+// The tile where the ray can be heard. Rocks may touch at a corner, so a ray that's exactly on one
+// is still on the tile that it came over.
+pub fn Ray.tile(self) -> Tile {
+  // It's inside that tile, or on its north or west side, or leaving it by a corner.
+  spec x = @position.x - result.x * tile_size
+  spec y = @position.y - result.y * tile_size
+  claim (0 <= x < tile_size and 0 <= y < tile_size and x + y > 0)
+    or (x == (if @velocity.x > 0 { tile_size } else { 0 })
+      and y == (if @velocity.y > 0 { tile_size } else { 0 }))
+
+  tile = @position.tile()
+  if @position != edge_of(tile, :northwest) { return tile }
+  Tile {
+    x: if @velocity.x > 0 { tile.x - 1 } else { tile.x },
+    y: if @velocity.y > 0 { tile.y - 1 } else { tile.y },
+  }
 }
 
 pub fn Ray.is_near(self, point: Vector) -> Bool {

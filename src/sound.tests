@@ -114,7 +114,7 @@ test "in the open, a ray of a shout stops on every tile whose center its arc swe
   sea = Fjord.new(("~".repeat(121) + "\n").repeat(121))
   var reached = Set<Tile>()
   for ray in arc(Tile { x: 60, y: 60 }, aim, Call.shout.strength) {
-    for later in ray.course(sea)[1..] { reached.add(later.position.tile()) }
+    for later in ray.course(sea)[1..] { reached.add(later.tile()) }
   }
 
   for y in -59..=59 {
@@ -140,7 +140,7 @@ const cave = """
 test "no call leaks from a cave whose rocks only touch at their tips" {
   fjord = Fjord.new(cave)
   for ray in arc(find_mark(cave, '@') else panic("no boat"), 15 * each(0..24), 1000) {
-    for later in ray.course(fjord) { expect not is_beyond_cave(fjord, later.position) }
+    for later in ray.course(fjord) { expect not is_beyond_cave(fjord, later) }
   }
 }
 
@@ -148,14 +148,10 @@ test "nor does a ray that ends a tick exactly where two rocks touch" {
   fjord = Fjord.new("A#A\n#~#\nA#A")
   velocity = Vector { x: 128 * each(-4..=4), y: 128 * each(-4..=4) }
   ray = Ray { position: center_of(Tile { x: 1, y: 1 }), velocity, strength: 99 }
-  for later in ray.course(fjord) { expect not is_beyond_cave(fjord, later.position) }
+  for later in ray.course(fjord) { expect not is_beyond_cave(fjord, later) }
 }
 
-// A point on a tile's edge also belongs to the tile on the other side.
-fn is_beyond_cave(fjord: Fjord, point: Vector) -> Bool {
-  nudges = [(0, 0), (-1, 0), (0, -1), (-1, -1)]
-  nudges.all(((x, y)) => fjord.at(point.plus(Vector { x, y }).tile()) is :ledge | :beyond)
-}
+fn is_beyond_cave(fjord: Fjord, ray: Ray) -> Bool { fjord.at(ray.tile()) is :ledge | :beyond }
 
 // This looks at the terrain alone, and knows nothing about faces.
 fn is_inside_rock(fjord: Fjord, point: Vector) -> Bool {
