@@ -91,3 +91,12 @@ test "goats that share a tile are labeled with their number" {
   for _ in 0..30 { game.tick() }
   expect find_drawn(game, 1, "2↓")?.1 == 4
 }
+
+test "goats that share a tile are labeled even if the boat or a goat is just above them" {
+  (map, aim) = each(("~~@~~\n..A..\n..B..\n.....", 180), ("..A..\n..B..\n..C..\n~~@~~", 0))
+  var game = evening_on(map)
+  while game.aim != aim { game.turn(:right) }
+  game.call(:shout)
+  for _ in 0..15 { game.tick() }
+  expect picture(game).text().contains("2")
+}
