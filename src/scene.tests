@@ -100,3 +100,29 @@ test "goats that share a tile are labeled even if the boat or a goat is just abo
   for _ in 0..15 { game.tick() }
   expect picture(game).text().contains("2")
 }
+
+// The boat is on a pond, with a pen beside it, so the goats bunch up on every side of both.
+test "wherever the goats go, each one that's out has its initial or its crowd's size showing" (
+  places: [u8; 5],
+  turns: [u8; 6],
+) {
+  var marks = ".......\n.......\n.......\n...@...\n...==..\n.......\n.......".char_list()
+  for i, place in places {
+    free = List.filled_by(marks.size, at => Int(at)).filter(at => marks[at] == '.')
+    marks[free[place % free.size]] = goat.Name.all[i].initial
+  }
+
+  var game = evening_on(marks.map(mark => "{mark}").join(""))
+  for count in turns {
+    for _ in 0..count % 24 { game.turn(:right) }
+    game.call(:murmur)
+    for _ in 0..15 { game.tick() }
+
+    labels = game.herd.strays().group_by(stray => stray.tile).map((_, crowd) => {
+      if crowd.size > 1 { "{crowd.size}" } else { "{crowd[0].name.initial}" }
+    })
+
+    shown = picture(game).text().char_list().filter(char => char is 'A'..='Z' | '0'..='9')
+    expect shown.map(char => "{char}").sorted() == labels.sorted()
+  }
+}
