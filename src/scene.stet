@@ -137,32 +137,50 @@ fn draw_calls(edit frame: Frame, game: Evening) {
 
 fn draw_goats(edit frame: Frame, game: Evening) {
   strays = game.herd.strays()
-  for stray in strays {
-    draw_label(edit frame, game, stray, strays.count(other => other.tile == stray.tile))
-  }
+  goat_tiles = strays.map(stray => stray.tile) + full_stalls(game)
+  for tile in goat_tiles { draw_on_tile(edit frame, game, tile, "🐐", white) }
 
-  for stray in strays { draw_on_tile(edit frame, game, stray.tile, "🐐", white) }
-
-  // Goats that are home each get a stall, so that they can be counted at a glance.
-  var stalls = List<Tile>()
-  for y, row in game.herd.fjord.rows {
-    for x, terrain in row {
-      if terrain is :pen { stalls.push(Tile { x, y }) }
-    }
-  }
-
-  for stall in stalls.first_items(game.herd.home.size) {
-    draw_on_tile(edit frame, game, stall, "🐐", white)
+  var taken = goat_tiles + [game.boat]
+  for tile, crowd in strays.group_by(stray => stray.tile) {
+    place = label_place(tile, strays, taken)
+    draw_label(edit frame, game, place, crowd)
+    taken.push(place)
   }
 }
 
-// Above a goat are its initial, or the number of goats on its tile, and the way it wants to go.
-fn draw_label(edit frame: Frame, game: Evening, stray: Goat, crowd: Int) {
-  who = if crowd > 1 { "{crowd}" } else { "{stray.name.initial}" }
-  above = stray.tile.toward(:north)
+// Goats that are home each get a stall, so that they can be counted at a glance.
+fn full_stalls(game: Evening) -> List<Tile> {
+  var stalls = map_tiles().filter(tile => game.herd.fjord.at(tile) is :pen)
+  stalls.truncate(game.herd.home.size)
+  stalls
+}
+
+fn map_tiles() -> List<Tile> {
+  List.filled_by(map_width * map_height, i => Tile { x: i % map_width, y: i / map_width })
+}
+
+// A label goes above its goat. If there's no room there, it takes the nearest free tile that isn't
+// above another goat, and in a tie the lowest.
+fn label_place(goat_tile: Tile, strays: [Goat], taken: [Tile]) -> Tile {
+  above = goat_tile.toward(:north)
+  if above.y >= 0 and not taken.has(above) { return above }
+
+  kept = strays.map(stray => stray.tile.toward(:north))
+  free = map_tiles().filter(tile => not taken.has(tile) and not kept.has(tile))
+  free.min_by(tile => {
+    (dx, dy) = (tile.x - goat_tile.x, tile.y - goat_tile.y)
+    (dx * dx + dy * dy, -dy)
+  }) else panic("a herd is too small to fill the map")
+}
+
+// A label has a goat's initial, or the number of goats on its tile, and the way that it, or the
+// last of them, wants to go.
+fn draw_label(edit frame: Frame, game: Evening, place: Tile, crowd: [Goat]) {
+  stray = crowd[crowd.size - 1]
+  who = if crowd.size > 1 { "{crowd.size}" } else { "{stray.name.initial}" }
   match stray.lure() {
     some(arrival) =>
-      draw_on_tile(edit frame, game, above, "{who}{arrow(arrival.from)}", lure_color(arrival))
-    none => draw_on_tile(edit frame, game, above, "{who} ", white)
+      draw_on_tile(edit frame, game, place, "{who}{arrow(arrival.from)}", lure_color(arrival))
+    none => draw_on_tile(edit frame, game, place, "{who} ", white)
   }
 }

@@ -93,12 +93,15 @@ test "goats that share a tile are labeled with their number" {
 }
 
 test "goats that share a tile are labeled even if the boat or a goat is just above them" {
-  (map, aim) = each(("~~@~~\n..A..\n..B..\n.....", 180), ("..A..\n..B..\n..C..\n~~@~~", 0))
+  (map, aim, row, label, column) = each(
+    ("~~@~~\n..A..\n..B..\n.....", 180, 2, "2↑", 4),
+    ("..A..\n..B..\n..C..\n~~@~~", 0, 2, "2↓", 2),
+  )
   var game = evening_on(map)
   while game.aim != aim { game.turn(:right) }
   game.call(:shout)
   for _ in 0..15 { game.tick() }
-  expect picture(game).text().contains("2")
+  expect find_drawn(game, row, label)?.1 == column
 }
 
 // The boat is on a pond, with a pen beside it, so the goats bunch up on every side of both.
