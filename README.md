@@ -15,7 +15,7 @@ It needs a UTF-8 terminal of at least 80 by 24, whose font has 🐐 and 🚣.
 | p | Pause. From there, r starts the evening again and m opens the menu |
 | q | Quit |
 
-A call spreads as a yellow arc, and its echoes are pink. A goat walks toward the strongest one that has reached it in the last three seconds. A direct call drowns its own echo, so to lead a goat away from you, aim past it at the rock. The evening ends with a tally when every goat is home, night falls or your voice is gone.
+A call spreads as a yellow arc, and its echoes are pink. A goat walks toward the strongest one that has reached it in the last three seconds. A direct call drowns its own echo until the goat forgets the call, so to lead a goat away from you, aim past it at the rock. The evening ends with a tally when every goat is home, night falls or your voice is gone.
 
 ## What's proved
 The proofs are about the rules, on any map. They follow each ray of a call, and not the arc that the rays make together.
@@ -23,12 +23,12 @@ The proofs are about the rules, on any map. They follow each ray of a call, and 
 Calls
 - A call starts at the boat, at its full strength. Each of its rays goes on, tick by tick, until it's off the map or has no strength left, and there are no other rays.
 - No ray gets into the rock or cuts through it, however thin the tip: the whole line from where it is to where it is a tick later is in the air.
-- Only a face of rock turns a ray, and it does so as a mirror. Every reflection takes at least a quarter of its strength.
+- Only a face of rock turns a ray. The echo from one face is the ray's exact mirror image, and in a corner the next face reflects it again. Every reflection takes at least a quarter of its strength.
 - The voice that's left and the cost of the calls that were sent add up to the voice that you began with.
 
 Goats
 - A goat begins with nothing in mind. At each tick, one that's still out hears every ray that's on its tile. If it steps, it also hears those on its new tile, and on a diagonal those within a third of a tile of the corner. It hears nothing else.
-- It remembers each arrival for three seconds, with its strength, whether it was an echo, and its direction to within 23 degrees. With none in mind, it stands still.
+- It remembers each arrival for three seconds, with its strength, whether it was an echo, and the direction of its ray to within 23 degrees. With none in mind, it stands still.
 - At each stride, it steps toward the strongest arrival that it remembered before the step, or stands if that way is barred. Of two that are equally strong it follows the later, and within a tick the one that it heard first.
 - It's always on a ledge or in the pen, and moves one tile at a time, so it stops at a cliff's edge. It can cut a corner if there's footing on either side, but can't leap between two tips.
 - A goat that's in the pen stays there and is counted exactly once, and no other goat is counted.
@@ -38,12 +38,12 @@ The evening
 - Rowing and aiming change nothing about the goats, the calls or the voice.
 
 ## What's only tested
-- That no call slips between two rocks that touch only at their tips.
-- Which face reflects a ray that would cross two in one tick, and how far back the echo gets in that tick.
+- That no call slips between two rocks that touch only at their tips, or is heard through them.
+- Which of two faces in a ray's way reflects it first, and just where and which way it comes out of a corner.
 - A call's aim, spread and speed, and that a shout carries 60 tiles and a murmur 25.
 - That a call's rays are close and slow enough that it can't pass through a goat unheard.
 - That each evening can be won, with half of its voice and daylight.
-- Reading a map, what a call costs, when one may be sent, the length of a stride, and rowing.
+- Reading a map, what a call costs, when one may be sent, the length of a stride and of the daylight, and rowing.
 - The tally's words, the screen, the keys and the pace of play.
 
 ## What's checked at run time
