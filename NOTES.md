@@ -1,8 +1,7 @@
 # Notes
 
 ## Open questions
-1. Should a goat that's close to the boat walk toward the boat itself? Today it faces the first ray that it hears, and of a call's rays in one tick that's the leftmost, as the caller sees them. So a goat that's just north of the boat heads southeast if the call is aimed 15 degrees to the left of it, and south if it's aimed 15 degrees to the right. Facing the place that the call or its echo spreads from would be even-handed, but would change how some evenings play.
-2. Should a call carry equally far each way? Today a goat that's exactly 60 tiles due east or south hears a shout, and one due west or north doesn't, and likewise for a murmur at 25. Making those alike would change when some calls arrive, by one tick.
+None.
 
 ## Rules that must always hold
 1. A goat never hears a call that hasn't reached it, and never moves until one has.
@@ -13,11 +12,14 @@
 6. Voice goes only on calls that were sent, and I can't spend more than I have.
 7. Every evening can be won before dark, with the voice that it gives me.
 8. A call never passes through a goat that's still out without the goat hearing it, whether the goat is standing or stepping.
+9. A look never lies. If I press Enter, and neither call nor look again, every goat takes exactly the steps shown, and any ending shown is the one that I get.
+10. Looking costs five seconds of light and nothing else. Whatever I try in a look, no voice is spent, and no goat hears it or moves, until I send it.
 
 ## Other rules that a player would notice
 - Calls are aimed. A call spreads 15 degrees to each side of its aim, and each key turns the aim by 15 degrees.
 - Sound travels 12.5 tiles a second, and weakens as it goes. With nothing in the way, a shout carries 60 tiles and a murmur 25. What leaves the map is lost.
-- A call's last sound is half a tile short of its range, and a goat hears it on any part of its tile. So at the very end of the range, some goats hear it and some don't.
+- A call's last sound is half a tile short of its range, and a goat hears it on any part of its tile. So at the very end of the range, some goats hear it and some don't: at exactly 60 or 25 tiles, one that's due east or south does, and one that's due west or north doesn't.
+- A goat beside the boat faces the sound that it first hears, and not the boat itself. Of a call's rays in one tick, that's the leftmost, as the caller sees them.
 - Only rock reflects or blocks a call, and two rocks that touch at their tips leave no gap. A call passes over ravines, the cliffs below the ledges, the pen and the goats.
 - A goat remembers an arrival for three seconds. Of two that are equally strong, it follows the later. If they came in the same tick, it keeps to the one that it heard first.
 - A standing goat hears what's on its tile. One that steps also hears, at that moment, what's on the tile that it takes, and on a diagonal what's within a third of a tile of the corner that it crosses. What it meets during a step steers only its later steps.
@@ -28,5 +30,13 @@
 - The pen can be entered from any side.
 - A call within 0.6 seconds of the last one, or one that costs more voice than is left, isn't sent and costs nothing.
 - When the voice runs out, the evening goes on until the last echo has died and the goats have forgotten it.
-- Time stops during a pause, and while the terminal is too small.
+- Time stops during a pause or a look, and while the terminal is too small. A look stays open then, and costs no more.
+- A look can be taken only during play, with more than five seconds of light left. The gauge, the clock and the dusk on the map show its cost at once.
+- A look opens showing a shout. The arrows and p do nothing in it, and the aim stays turned afterward. A stroke that was asked for before the look is still taken after it.
+- A look counts the calls in the air and what the goats remember. It runs until no call is in the air and no stray remembers one, or until the evening would end, so it doesn't show a nightfall that comes after all is still.
+- If a look's call can't be sent, it says `not enough voice`, or failing that `too soon`, and shows what follows with no call. Enter then sends none, then or later.
+- In a look, the line of goats says `home`, `→ pen`, `stays` or the number of steps, which counts those that are retraced.
+- A step has the color of the arrival that led it, whatever the goat meets on the way. A tile that both a direct call and an echo lead onto shows the latest step of each kind.
+- A trail ends in the goat's initial, or in the number of strays that would finish there. Goats, their labels and the boat are drawn over trails, and don't move aside for them.
+- The tally counts the looks. An evening that's started, afresh or again, has its full light and no looks.
 - Any evening can be chosen from the menu, and Enter at the tally goes on to the next, whether or not this one was won. Nothing is saved.
