@@ -184,3 +184,9 @@ test "a ray that's reflected at the foot of a slant doesn't get past the slant" 
   course = ray.course(Fjord.new(answering_wall.map))
   expect course[8].velocity == Vector { x: -264, y: -439 } and course[8].reflections == 2
 }
+
+test "a goat beside the boat faces the first ray that it hears, which is the leftmost" {
+  (aim, way) = each((345, Compass.southeast), (15, Compass.south))
+  level = Level { ..home_water, map: "...\n.A.\n~@~" }
+  expect shouts(level, aim, [0], until: 10).goat(:astrid).lure()?.from == way
+}
