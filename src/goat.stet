@@ -16,17 +16,21 @@ pub table Name | initial: Char | title: Str {
 
 pub data Arrival { from: Compass, strength: Strength, is_echo: Bool, tick: Size }
 
-// `memory` has the oldest arrival first.
+// `lure` is the arrival that led the step. What the goat met on the way may have replaced it since.
+pub data Step { to: Tile, lure: Arrival }
+
+// `memory` has the oldest arrival first, and `trail` has all of the evening's steps in order.
 pub type Goat {
   pub readonly name: Name,
   pub readonly tile: Tile,
   pub readonly memory: List<Arrival>,
+  pub readonly trail: List<Step>,
 }
 
 pub fn Goat.new(name: Name, tile: Tile) -> Goat {
-  claim result.tile == tile and result.memory.is_empty()
+  claim result.tile == tile and result.memory.is_empty() and result.trail.is_empty()
 
-  Goat { name, tile, memory: [] }
+  Goat { name, tile, memory: [], trail: [] }
 }
 
 // A goat meets the rays on the tile that it leaves, on the one that it takes, and at the point
@@ -168,11 +172,13 @@ pub fn Goat.walk(edit self, fjord: Fjord, rays: [Ray], now: Size) {
 
   claim has_met_in_order(old @tile, @tile, old @memory, @memory, rays, now)
 
-  way = @lure()?.from else return
+  lure = @lure() else return
+  way = lure.from
   if not fjord.can_walk(@tile, way) { return }
 
   from = @tile
   @tile = from.toward(way)
+  @trail.push(Step { to: @tile, lure })
   for at, ray in rays {
     invariant has_met_in_order(from, @tile, old @memory, @memory, rays[..at], now)
 

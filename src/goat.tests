@@ -94,6 +94,16 @@ test "what a goat meets during a step steers only its later steps, for three sec
   expect goat.lure() is none
 }
 
+test "a trail has each step with the arrival that led it, and not one that was met on the way" {
+  north = Tile { x: 1, y: 0 }
+  var goat = goat_that_stepped(180.0, Ray { ..Ray.new(north, 90.0, 50), reflections: 1 })
+
+  // The last of these is barred.
+  for _ in 0..2 { goat.walk(Fjord.new(shelf), [], 30) }
+  expect goat.trail.map(step => (step.to, step.lure.from, step.lure.is_echo))
+    == [(north, :north, false), (Tile { x: 0, y: 0 }, :west, true)]
+}
+
 test "a goat whose step is barred hears nothing from the tile ahead" {
   goat = goat_that_stepped(0.0, Ray.new(Tile { x: 1, y: 2 }, 0.0, 50))
   expect goat.tile == start and goat.memory.size == 1
