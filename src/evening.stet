@@ -14,6 +14,9 @@ const breath_ticks = 15
 
 const turn_degrees = 15
 
+// The light that a look costs.
+const look_ticks = 5 * ticks_per_second
+
 pub data Level { title: Text, hint: Text, voice: Size, daylight_seconds: Size, map: Text }
 
 pub table Call | cost: Size | strength: Strength {
@@ -33,6 +36,9 @@ pub type Evening {
   pub readonly calls: List<Call> = [],
   pub readonly voice: Size,
   pub readonly full_voice: Size,
+  pub readonly looks: Size = 0,
+  // The ticks of light that the evening began with.
+  pub readonly full_light: Size,
   // These count ticks since the evening began.
   pub readonly now: Size = 0,
   pub readonly dark_at: Size,
@@ -42,6 +48,8 @@ pub type Evening {
 }
   // Voice goes only on calls that were sent.
   claim @voice + @calls.sum(call => call.cost) == @full_voice
+  // Only looks bring the dark forward, by five seconds each, and never into the past.
+  claim @dark_at + @looks * 5 * ticks_per_second == @full_light and @now <= @dark_at
   claim @herd.fjord.at(@boat) is :water
   // No ray is ever in the rock, and so by Ray.advanced's claim, none gets through it.
   claim every ray in @rays { is_aloft(@herd.fjord, ray) }
@@ -53,13 +61,15 @@ pub type Evening {
   claim every method {
     @full_voice == old @full_voice
       and (old @calls).is_prefix_of(@calls)
-      and @dark_at == old @dark_at
+      and @full_light == old @full_light
+      and @dark_at <= old @dark_at
       and @herd.fjord == old @herd.fjord
   }
   // Goats and time move only in a tick, and rays only there and in a call.
   claim every method except [tick] { @herd == old @herd and @now == old @now }
   claim every method except [tick, call] { @rays == old @rays }
   claim every method except [call] { @calls == old @calls and @next_call_at == old @next_call_at }
+  claim every method except [look] { @dark_at == old @dark_at }
 
 // The goats' claims count in ticks.
 claim memory_ticks == 3 * ticks_per_second
@@ -67,6 +77,7 @@ claim memory_ticks == 3 * ticks_per_second
 pub fn Evening.new(level: Level) -> Evening {
   claim result.voice == level.voice and result.rays.is_empty()
   claim result.calls.is_empty() and result.now == 0 and result.herd.home.is_empty()
+  claim result.looks == 0 and result.light() == level.daylight_seconds * ticks_per_second
 
   goats = Name.all.filter_map(name => {
     find_mark(level.map, name.initial).map(tile => Goat.new(name, tile))
@@ -76,9 +87,19 @@ pub fn Evening.new(level: Level) -> Evening {
   boat = find_mark(level.map, '@') else panic("every map has a boat")
   if herd.fjord.at(boat) is not :water { panic("a boat's mark stands for water") }
 
-  dark_at = level.daylight_seconds * ticks_per_second
-  Evening { herd, boat, voice: level.voice, full_voice: level.voice, dark_at }
+  full_light = level.daylight_seconds * ticks_per_second
+  Evening {
+    herd,
+    boat,
+    voice: level.voice,
+    full_voice: level.voice,
+    full_light,
+    dark_at: full_light,
+  }
 }
+
+// Returns the ticks of light that are left.
+pub fn Evening.light(self) -> Int { @dark_at - @now }
 
 // Returns none while there's still something to play for. The last call gets to do its work.
 pub fn Evening.ending(self) -> Ending? {
@@ -123,6 +144,29 @@ pub fn Evening.call(edit self, call: Call) {
   @calls.push(call)
   @rays.append(sound.arc(@boat, @aim, call.strength))
   @next_call_at = @now + breath_ticks
+}
+
+pub fn Evening.can_look(self) -> Bool {
+  claim result == (@ending() is none and @dark_at - @now > 5 * ticks_per_second)
+
+  @ending() is none and @light() > look_ticks
+}
+
+// Pays for a look. It brings the dark forward and leaves `now` alone, since the goats' strides and
+// memories count by that.
+pub fn Evening.look(edit self) {
+  claim if (old self).can_look() {
+    self == Evening { ..old self, dark_at: old @dark_at - look_ticks, looks: old @looks + 1 }
+  } else {
+    self == old self
+  }
+
+  // Paying never ends the evening.
+  claim @ending() == (old self).ending()
+
+  if not @can_look() { return }
+  @dark_at -= look_ticks
+  @looks += 1
 }
 
 pub fn Evening.tick(edit self) {

@@ -126,6 +126,30 @@ test "it gets dark" {
   expect evening.ending() == :dark and evening.voice == 10
 }
 
+test "each look brings the dark five seconds sooner" {
+  looks = each(0..=3)
+  var evening = evening_on(shore)
+  for _ in 0..looks { evening.look() }
+  while evening.ending() is none { evening.tick() }
+  expect evening.ending() == :dark and evening.now == 500 - 125 * looks and evening.looks == looks
+}
+
+test "a look needs more than five seconds of light" {
+  (ticks, looks, light) = each((374, 1, 1), (375, 0, 125), (500, 0, 0))
+  var evening = evening_on(shore)
+  evening.wait(ticks)
+  evening.look()
+  expect evening.looks == looks and evening.light() == light
+}
+
+test "there's no looking once the goats are home" {
+  var evening = evening_on(shore)
+  evening.call(:shout)
+  evening.wait(30)
+  evening.look()
+  expect evening.ending() == :all_home and evening.looks == 0
+}
+
 test "a call needs a breath, and enough voice" {
   var evening = evening_on(wall, voice: 5)
   for _ in 0..6 { evening.turn(:left) }

@@ -51,7 +51,7 @@ pub fn draw(edit frame: Frame, game: Evening) {
 
 // The light fades in steps, so that most frames leave the scenery as it was.
 fn patch_at(game: Evening, tile: Tile) -> Patch {
-  dusk = Percent(game.now * 20 / game.dark_at * 5)
+  dusk = Percent((game.full_light - game.light()) * 20 / game.full_light * 5)
   scenery.patch_at(game.herd.fjord, tile, game.now / ticks_per_second, dusk)
 }
 

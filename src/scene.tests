@@ -129,3 +129,12 @@ test "wherever the goats go, each one that's out has its initial or its crowd's 
     expect shown.map(char => "{char}").sorted() == labels.sorted()
   }
 }
+
+test "the light that a look costs darkens the land, as if the time had passed" {
+  var looked = evening_on("A\n@"), waited = evening_on("A\n@")
+  looked.look()
+  for _ in 0..125 { waited.tick() }
+  ledge = Tile { x: 0, y: 0 }
+  expect patch_at(looked, ledge) == patch_at(waited, ledge)
+  expect patch_at(looked, ledge) != patch_at(evening_on("A\n@"), ledge)
+}

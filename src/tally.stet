@@ -21,5 +21,6 @@ pub fn totals(game: Evening) -> List<Text> {
   [
     "Goats home: {game.herd.home.size} of {game.herd.goats.size}",
     "Voice left: {game.voice} of {game.full_voice}, after {game.calls.size.with_noun("call", "calls")}",
+    "Looks: {game.looks}",
   ]
 }

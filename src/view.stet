@@ -136,7 +136,6 @@ fn play_controls(edit app: App) {
 
 fn status_line(app: App) {
   game = app.game
-  ticks_left = game.dark_at - game.now
   ui.row(gap: 2, () => {
     ui.label("{app.level_index + 1}. {app.level().title}", style: Style { bold: true })
     ui.spacer()
@@ -144,7 +143,7 @@ fn status_line(app: App) {
       "Voice {gauge(game.voice, game.full_voice)} {game.voice.text().pad_start(2)}",
       style: Style { color: :yellow },
     )
-    ui.label("Light {gauge(ticks_left, game.dark_at)} {clock(ticks_left)}", style: Style {
+    ui.label("Light {gauge(game.light(), game.full_light)} {clock(game.light())}", style: Style {
       color: :cyan,
     })
   })

@@ -179,3 +179,9 @@ test "a goat that follows an echo is said to" {
   player.press(" ", 44)
   expect player.screen().contains("Astrid ↑ echo")
 }
+
+test "the gauge and the clock show the light that looks have cost" {
+  var player = Player.new()
+  for _ in 0..15 { player.app.game.look() }
+  expect player.screen().contains("Light ■■■■■■······ 1:15")
+}
