@@ -117,9 +117,12 @@ pub fn Evening.ending(self) -> Ending? {
 
   if @herd.is_all_home() { return :all_home }
   if @now >= @dark_at { return :dark }
-  if @voice == 0 and @rays.is_empty() and not @herd.is_stirring() { return :voiceless }
+  if @voice == 0 and @is_still() { return :voiceless }
   none
 }
+
+// Whether no call is in the air, and no stray remembers one.
+pub fn Evening.is_still(self) -> Bool { @rays.is_empty() and not @herd.is_stirring() }
 
 // The stroke is taken as soon as the oars are ready.
 pub fn Evening.row(edit self, way: Compass) { @wanted_stroke = way }

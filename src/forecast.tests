@@ -1,0 +1,170 @@
+import ./evening { Level }
+import ./grid { Compass }
+import ./levels
+
+fn Evening.aim_at(edit self, aim: Int) {
+  while @aim != aim { @turn(:right) }
+}
+
+fn Evening.wait_until(edit self, tick: Int) {
+  for _ in @now..tick { @tick() }
+}
+
+fn aimed(level: Int, aim: Int) -> Evening {
+  var game = Evening.new(levels.all[level])
+  game.aim_at(aim)
+  game
+}
+
+// Each goat's steps, with an e after those that an echo leads.
+fn routes(forecast: Forecast) -> List<Text> {
+  forecast.walks.map(walk => {
+    walk.steps
+      .map(step => "{step.to.x},{step.to.y}{if step.lure.is_echo { "e" } else { "" }}")
+      .join(" ")
+  })
+}
+
+const astrid_home = "18,7 18,8 18,9 18,10 18,11"
+const clover_down = "28,7 27,8 26,9 25,10 24,11"
+const clover_down_and_back = "28,7 27,8 26,9 25,10 24,11 25,10e 26,9e"
+
+test "a shout's echo leads off a goat that a murmur leaves alone" {
+  game = aimed(0, 0)
+  expect routes(Forecast(game, :shout)) == [astrid_home, "11,7e 11,6e 11,5e 11,4e 11,3e", ""]
+  expect routes(Forecast(game, :murmur)) == [astrid_home, "", ""]
+}
+
+test "a goat comes toward a shout, and then goes back along its echo" {
+  game = aimed(0, 45)
+  expect routes(Forecast(game, :shout)) == ["", "", clover_down_and_back]
+  expect routes(Forecast(game, :murmur)) == ["", "", clover_down]
+  expect routes(Forecast(game, none)) == ["", "", ""]
+}
+
+test "echoes alone lead goats up to the wall" {
+  expect routes(Forecast(aimed(1, 15), :shout))
+    == ["19,10e 19,9e 19,8e 19,7e 19,6e", "", "24,9e 23,8e 22,7e 21,6e 20,5e"]
+}
+
+test "a call that's in the air counts, and one that's too soon doesn't" {
+  var game = aimed(0, 45)
+  game.call(:shout)
+  game.wait_until(10)
+  expect routes(Forecast(game, :shout)) == ["", "", clover_down_and_back]
+}
+
+test "what a goat remembers counts, and the steps that it has taken don't" {
+  var game = aimed(0, 45)
+  game.call(:shout)
+  game.wait_until(60)
+  expect routes(Forecast(game, :shout))[2] == "25,10 24,11 23,12 22,13 23,12e 24,11e 25,10e"
+  expect routes(Forecast(game, none))[2] == "25,10 24,11 25,10e 26,9e"
+}
+
+test "it stops at nightfall, and doesn't look past the time when all is still" {
+  var game = aimed(0, 45)
+  game.wait_until(142 * 25)
+  game.look()
+  expect routes(Forecast(game, :shout)) == ["", "", "28,7 27,8 26,9"]
+  expect Forecast(game, :shout).ending == :dark and Forecast(game, none).ending is none
+}
+
+// Calls due south, as fast as they can be sent, and then aims at Clover at 12 seconds.
+fn after_calls(calls: [Call]) -> Evening {
+  var game = aimed(0, 180)
+  for i, call in calls {
+    game.wait_until(15 * i)
+    game.call(call)
+  }
+
+  game.wait_until(300)
+  game.aim_at(45)
+  game
+}
+
+test "it foresees that the last of the voice would end the evening" {
+  game = after_calls([Call.shout; 9])
+  (shout, murmur) = (Forecast(game, :shout), Forecast(game, :murmur))
+  expect routes(shout) == ["", "", clover_down_and_back] and shout.ending == :voiceless
+  expect routes(murmur) == ["", "", clover_down] and murmur.ending is none
+}
+
+test "a call that there's too little voice for leads nobody" {
+  game = after_calls(List.filled(9, Call.shout) + [Call.murmur])
+  expect routes(Forecast(game, :shout)) == ["", "", ""] and Forecast(game, :shout).ending is none
+  expect routes(Forecast(game, :murmur)) == ["", "", clover_down]
+}
+
+test "it foresees a win" {
+  game = Evening.new(Level { ..levels.all[0], map: "A\n=\n@" })
+  expect routes(Forecast(game, :murmur)) == ["0,1"] and Forecast(game, :murmur).ending == :all_home
+}
+
+// At tick 90, Clover follows the first shout's echo into the second shout.
+test "a step is led by what the goat had heard before it, and not by what it steps into" {
+  var game = aimed(0, 15)
+  game.call(:shout)
+  game.wait_until(59)
+  steps = Forecast(game, :shout).walks[2].steps
+  game.call(:shout)
+  game.wait_until(90)
+  clover = game.herd.goats[2]
+  expect clover.lure()?.is_echo == false
+  expect steps.first_where(step => step.to == clover.tile)?.lure.is_echo == true
+}
+
+// Plays on for this many ticks, and returns the steps that the goats were seen to take. It rows and
+// aims all the while, and reads no trail.
+fn watch(edit game: Evening, ticks: Int) -> List<List<Step>> {
+  var seen = List.filled(game.herd.goats.size, List<Step>())
+  for tick in 0..ticks {
+    var goats = copy game.herd.goats
+    game.row(Compass.all[tick / 20 % 4 * 2])
+    game.turn(:left)
+    game.tick()
+    for i, goat in game.herd.goats {
+      if goat.tile == goats[i].tile { continue }
+      goats[i].listen(game.rays, game.now)
+      seen[i].push(Step { to: goat.tile, lure: goats[i].lure() else panic("it walked unled") })
+    }
+  }
+
+  seen
+}
+
+data Move { aim: u8, call: Call?, wait: u8 }
+
+// The voice and the light are short, so that either may run out. Nothing is left in the air or in
+// a goat's mind after eight seconds.
+test "whatever came before, the goats take the steps that were shown, and a shown ending comes" (
+  level: u8,
+  voice: u8,
+  seconds: u8,
+  moves: [Move; 2],
+  aim: u8,
+  call: Call?,
+) {
+  var game = Evening.new(Level {
+    ..levels.all[level % levels.all.size],
+    voice: 4 + voice % 8,
+    daylight_seconds: 10 + seconds % 12,
+  })
+
+  for move in moves {
+    game.aim_at(inland(move.aim))
+    if move.call is some(sent) { game.call(sent) }
+    game.wait_until(game.now + move.wait % 60)
+  }
+
+  game.look()
+  game.aim_at(inland(aim))
+  shown = Forecast(game, call)
+  if call is some(sent) { game.call(sent) }
+  expect shown.walks.map(walk => walk.steps) == watch(edit game, 200)
+  expect shown.walks.map(walk => walk.finish) == game.herd.goats.map(goat => goat.tile)
+  if shown.ending is not none { expect game.ending() == shown.ending }
+}
+
+// An aim from due west to due east by way of north, where most of the goats are.
+fn inland(choice: u8) -> Int { (15 * ((Int(choice) + 6) % 13 - 6)).floor_mod(360) }
