@@ -1,9 +1,10 @@
 // Which evening is being played, and whether it's running. This module knows nothing about the
 // terminal.
-import ./evening { Evening, Level }
+import ./evening { Call, Evening, Level }
 import ./levels
 
-pub type Stage = choosing | playing | paused
+// A look holds the call that it's showing, if any.
+pub type Stage = choosing | playing | paused | looking(Call?)
 
 // While the player is choosing, `game` is the selected evening, which hasn't begun.
 pub data App { stage: Stage, level_index: Size, game: Evening }
@@ -20,6 +21,17 @@ pub fn App.choose(edit self, level_index: Size) {
 
 pub fn App.start(edit self) {
   @game = Evening.new(@level())
+  @stage = :playing
+}
+
+pub fn App.open_look(edit self) {
+  if not @game.can_look() { return }
+  @game.look()
+  @stage = :looking(:shout)
+}
+
+pub fn App.close_look(edit self, call: Call?) {
+  if call is some(sent) { @game.call(sent) }
   @stage = :playing
 }
 

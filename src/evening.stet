@@ -26,6 +26,8 @@ pub table Call | cost: Size | strength: Strength {
 
 pub type Turn = left | right
 
+pub type Refusal = not_enough_voice | too_soon
+
 pub type Ending = all_home | dark | voiceless
 
 pub type Evening {
@@ -131,9 +133,14 @@ pub fn Evening.turn(edit self, turn: Turn) {
   @aim = (@aim + if turn is :right { turn_degrees } else { -turn_degrees }).floor_mod(360)
 }
 
-pub fn Evening.can_call(self, call: Call) -> Bool {
-  @ending() is none and @now >= @next_call_at and @voice >= call.cost
+// Returns why this call can't be sent now, in an evening that hasn't ended.
+pub fn Evening.refusal(self, call: Call) -> Refusal? {
+  if @voice < call.cost { return :not_enough_voice }
+  if @now < @next_call_at { return :too_soon }
+  none
 }
+
+pub fn Evening.can_call(self, call: Call) -> Bool { @ending() is none and @refusal(call) is none }
 
 pub fn Evening.call(edit self, call: Call) {
   claim if (old self).can_call(call) {

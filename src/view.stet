@@ -2,7 +2,7 @@
 import extra/term_ui as ui
 import extra/tui { Key, Run, Style }
 import ./app { App }
-import ./evening { Ending, Evening, ticks_per_second }
+import ./evening { Call, Ending, Evening, ticks_per_second }
 import ./goat { Goat }
 import ./grid { Compass }
 import ./levels
@@ -56,6 +56,7 @@ fn screen(edit app: App) {
   match app.stage {
     :choosing => menu_dialog(edit app)
     :paused => pause_controls(edit app)
+    :looking(call) => look_controls(edit app, call)
     :playing => {
       if app.game.ending() is some(ending) {
         tally_dialog(edit app, ending)
@@ -115,9 +116,10 @@ fn play_controls(edit app: App) {
   key_line([
     ("←↑↓→", "row"),
     ("a d", "aim"),
+    ("l", "look"),
     ("space", "shout"),
     ("s", "murmur"),
-    ("p", "pause, restart or menu"),
+    ("p", "pause/restart/menu"),
     ("q", "quit"),
   ])
   if ui.is_pressed(:char('p')) { app.stage = :paused }
@@ -128,10 +130,34 @@ fn play_controls(edit app: App) {
     if ui.is_pressed(key) { game.row(way) }
   }
 
-  if ui.is_pressed(:char('a')) { game.turn(:left) }
-  if ui.is_pressed(:char('d')) { game.turn(:right) }
+  aim_controls(edit game)
   if ui.is_pressed(:char(' ')) { game.call(:shout) }
   if ui.is_pressed(:char('s')) { game.call(:murmur) }
+  if ui.is_pressed(:char('l')) { app.open_look() }
+}
+
+// The evening's timer isn't running here.
+fn look_controls(edit app: App, shown: Call?) {
+  key_line([
+    ("space", "shout"),
+    ("s", "murmur"),
+    ("n", "no call"),
+    ("a d", "aim"),
+    ("enter", "send"),
+    ("esc", "go on"),
+    ("q", "quit"),
+  ])
+  if ui.is_pressed(:char(' ')) { app.stage = :looking(:shout) }
+  if ui.is_pressed(:char('s')) { app.stage = :looking(:murmur) }
+  if ui.is_pressed(:char('n')) { app.stage = :looking(none) }
+  aim_controls(edit app.game)
+  if ui.is_pressed(:enter) { app.close_look(shown) }
+  if ui.is_pressed(:escape) { app.close_look(none) }
+}
+
+fn aim_controls(edit game: Evening) {
+  if ui.is_pressed(:char('a')) { game.turn(:left) }
+  if ui.is_pressed(:char('d')) { game.turn(:right) }
 }
 
 fn status_line(app: App) {

@@ -5,6 +5,7 @@ const up = "\x1b[A"
 const down = "\x1b[B"
 const right = "\x1b[C"
 const left = "\x1b[D"
+const escape = "\x1b"
 
 type Player { app: App, session: ui.Session }
 
@@ -142,7 +143,7 @@ test "the menu comes after the last evening, or at m" {
 test "whatever is pressed, the goats that are counted home are those in the pen" (
   choices: List<u8>,
 ) {
-  keys = [up, down, left, right, "a", "d", " ", " ", "s", "p", "r", "m", "\r"]
+  keys = [up, down, left, right, "a", "d", " ", " ", "s", "p", "r", "m", "\r", "l", "n", escape]
   var player = Player.new()
   for choice in choices.first_items(30) {
     player.press(keys[choice % keys.size])
@@ -184,4 +185,133 @@ test "the gauge and the clock show the light that looks have cost" {
   var player = Player.new()
   for _ in 0..15 { player.app.game.look() }
   expect player.screen().contains("Light ■■■■■■······ 1:15")
+}
+
+fn Player.last_lines(edit self, count: Size) -> List<Text> {
+  @screen().lines().last_items(count).map(line => "{line.trim()}")
+}
+
+fn Player.wait_until(edit self, tick: Int) {
+  for _ in @app.game.now..tick { @app.game.tick() }
+  _ = @screen()
+}
+
+fn Player.tile_of(self, index: Size) -> (Int, Int) {
+  tile = @app.game.herd.goats[index].tile
+  (tile.x, tile.y)
+}
+
+test "the bottom line lists the keys for play, and then those for a look" {
+  var player = Player.new()
+  expect player.last_lines(1)
+    == ["←↑↓→ row  a d aim  l look  space shout  s murmur  p pause/restart/menu  q quit"]
+  player.press("l")
+  expect player.last_lines(1)
+    == ["space shout  s murmur  n no call  a d aim  enter send  esc go on  q quit"]
+}
+
+test "a look costs five seconds at once, and nothing that's tried in it costs more" {
+  var player = Player.new()
+  player.press(" ", 20)
+  var paid = copy player.app.game
+  paid.look()
+  player.press("l")
+  expect player.screen().contains(" 27  Light ■■■■■■■■■■■■ 2:25")
+  player.press("s nlprm{up}{left}ddaa", 30)
+  expect player.app.game == paid and player.app.stage == :looking(none)
+}
+
+test "Enter sends what's shown, at the moment that time stopped, and play goes on" {
+  (keys, calls): (Str, List<Call>) =
+    each(("", [:shout]), ("s", [:murmur]), ("n", []), ("sn ", [:shout]))
+  var player = Player.new()
+  player.press("", 7)
+  player.press("l{keys}", 10)
+  player.press("\r")
+  expect player.app.game.calls == calls and player.app.game.now == 7
+  player.press("", 3)
+  expect player.app.game.now == 10
+}
+
+test "a murmur that's chosen in a look brings Astrid home, and spares Bruse" {
+  var player = Player.new()
+  player.press("ls\r", 200)
+  expect player.app.game.voice == 29 and player.app.game.herd.home == [0]
+  expect player.tile_of(1) == (11, 8)
+}
+
+test "Escape goes on without a call, and the aim stays turned" {
+  var player = Player.new()
+  player.press("lddd snl{up}p{escape}")
+  expect player.app.stage == :playing and player.screen().contains(" 30  Light ■■■■■■■■■■■■ 2:25")
+  player.wait_for_dark()
+  game = player.app.game
+  expect game.boat == Tile { x: 18, y: 16 } and game.aim == 45
+  expect game.herd == App.new().game.herd
+}
+
+test "each look opens showing a shout" {
+  var player = Player.new()
+  player.press("ln\rl")
+  expect player.app.stage == :looking(:shout) and player.app.game.looks == 2
+}
+
+test "a call that's too soon isn't sent by Enter, then or later" {
+  var player = Player.new()
+  player.press("ddd ", 10)
+  player.press("l", 20)
+  player.press("\r", 200)
+  expect player.app.game.voice == 27 and player.tile_of(2) == (26, 9)
+}
+
+test "a stroke that was asked for before a look is taken after it" {
+  var player = Player.new()
+  player.press("{left}l", 5)
+  expect player.app.game.boat.x == 18
+  player.press(escape, 5)
+  expect player.app.game.boat.x == 17
+}
+
+test "l does nothing in the menu, the pause or the tally" {
+  keys = each("", "\rp", "\r")
+  var player = Player.at_menu()
+  player.press(keys)
+  if keys == "\r" { player.wait_for_dark() }
+  before = player.app
+  player.press("l")
+  expect player.app == before
+}
+
+test "a late look brings the night sooner, and the next evening has its full light" {
+  var player = Player.new()
+  player.wait_until(142 * 25)
+  player.press("lddd")
+  expect player.screen().contains(" 0:03")
+  player.press("\rl")
+  expect player.app.stage == :playing
+  player.wait_for_dark()
+  expect player.app.game.now == 145 * 25 and player.tile_of(2) == (26, 9)
+  expect player.screen().contains("Night has fallen") and player.screen().contains("Looks: 1")
+
+  player.press("r")
+  expect player.screen().contains(" 2:30")
+  player.wait_until(145 * 25)
+  player.press("l")
+  expect player.app.stage == :playing
+  player.wait_for_dark()
+  expect player.screen().contains("Looks: 0")
+}
+
+test "a look stays open while the terminal is too small, and q quits it" {
+  var player = Player.new()
+  player.press("ls")
+  before = player.app
+  player.session.resize((79, 24))
+  player.press("", 10)
+  player.press("l\r", 10)
+  player.session.resize((80, 24))
+  player.press("", 10)
+  expect player.app == before and not player.session.has_quit()
+  player.press("q")
+  expect player.session.has_quit()
 }
