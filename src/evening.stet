@@ -19,9 +19,9 @@ const look_ticks = 5 * ticks_per_second
 
 pub data Level { title: Text, hint: Text, voice: Size, daylight_seconds: Size, map: Text }
 
-pub table Call | cost: Size | strength: Strength {
-  shout        | 3          | 120
-  murmur       | 1          | 50
+pub table Call | cost: Size | strength: Strength | title: Str {
+  shout        | 3          | 120                | "Shout"
+  murmur       | 1          | 50                 | "Murmur"
 }
 
 pub type Turn = left | right

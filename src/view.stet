@@ -2,8 +2,10 @@
 import extra/term_ui as ui
 import extra/tui { Key, Run, Style }
 import ./app { App }
-import ./evening { Call, Ending, Evening, ticks_per_second }
-import ./goat { Goat }
+import ./evening { Call, Ending, Evening, Refusal, ticks_per_second }
+import ./fjord { Fjord }
+import ./forecast { Forecast, Walk }
+import ./goat { Goat, Name }
 import ./grid { Compass }
 import ./levels
 import ./scene
@@ -49,9 +51,7 @@ pub fn show(edit app: App) {
 
 fn screen(edit app: App) {
   status_line(app)
-  ui.canvas(height: :fixed(levels.map_height), (edit frame) => scene.draw(edit frame, app.game))
-  ui.styled_text(app.game.herd.goats.map(goat => goat_status(app.game, goat)), wraps: false)
-  ui.label(app.level().hint, style: Style { italic: true })
+  if app.stage is :looking(call) { show_look(app.game, call) } else { show_evening(app) }
 
   match app.stage {
     :choosing => menu_dialog(edit app)
@@ -65,6 +65,20 @@ fn screen(edit app: App) {
       }
     }
   }
+}
+
+fn show_evening(app: App) {
+  ui.canvas(height: :fixed(levels.map_height), (edit frame) => scene.draw(edit frame, app.game))
+  ui.styled_text(app.game.herd.goats.map(goat => goat_status(app.game, goat)), wraps: false)
+  ui.label(app.level().hint, style: Style { italic: true })
+}
+
+// The forecast is worked out afresh each time, so it can't be out of date.
+fn show_look(game: Evening, call: Call?) {
+  foreseen = Forecast(game, call)
+  ui.canvas(height: :fixed(levels.map_height), (edit frame) => scene.draw(edit frame, game))
+  ui.styled_text(foreseen.walks.map(walk => walk_status(game.herd.fjord, walk)), wraps: false)
+  ui.label(look_line(game, call, foreseen.ending), style: Style { bold: true })
 }
 
 fn menu_dialog(edit app: App) {
@@ -197,7 +211,37 @@ fn goat_status(game: Evening, goat: Goat) -> Run {
     some(arrival) => ("{scene.arrow(arrival.from)} call", :yellow)
   }
 
-  Run { text: "{goat.name.title} {doing}".pad_end(16), style: Style { color } }
+  named_status(goat.name, doing, color)
+}
+
+fn walk_status(fjord: Fjord, walk: Walk) -> Run {
+  (doing, color): (Text, tui.Color) = match walk.steps.last() {
+    none if fjord.at(walk.finish) is :pen => ("home", :green)
+    none => ("stays", :usual)
+    _ if fjord.at(walk.finish) is :pen => ("→ pen", :green)
+    some(last) => (
+      walk.steps.size.with_noun("step", "steps"),
+      if last.lure.is_echo { :magenta } else { :yellow },
+    )
+  }
+
+  named_status(walk.name, doing, color)
+}
+
+fn named_status(name: Name, doing: Str, color: tui.Color) -> Run {
+  Run { text: "{name.title} {doing}".pad_end(16), style: Style { color } }
+}
+
+fn look_line(game: Evening, call: Call?, ending: Ending?) -> Text {
+  var parts: List<Str> = [call?.title else "No call"]
+  if call is some(tried) and game.refusal(tried) is some(refusal) { parts.push(reason(refusal)) }
+  if ending is some(end) { parts.push(tally.headline(end)) }
+  parts.join(" — ")
+}
+
+table reason(refusal: Refusal) -> Str {
+  :not_enough_voice => "not enough voice"
+  :too_soon         => "too soon"
 }
 
 fn key_line(keys: [(Str, Str)]) {

@@ -315,3 +315,103 @@ test "a look stays open while the terminal is too small, and q quits it" {
   player.press("q")
   expect player.session.has_quit()
 }
+
+// The line of goats, with single spaces, and the line below it.
+fn Player.look_lines(edit self) -> List<Text> {
+  @last_lines(3)[..2].map(line => line.words().list().join(" "))
+}
+
+test "a look says what each goat would do, and follows each key at once" {
+  var player = Player.new()
+  for (keys, goats, call) in [
+    ("l", "Astrid → pen Bruse 5 steps Clover stays", "Shout"),
+    ("s", "Astrid → pen Bruse stays Clover stays", "Murmur"),
+    ("ddd", "Astrid stays Bruse stays Clover 5 steps", "Murmur"),
+    (" ", "Astrid stays Bruse stays Clover 7 steps", "Shout"),
+    ("n", "Astrid stays Bruse stays Clover stays", "No call"),
+  ] {
+    player.press(keys)
+    expect player.look_lines() == [goats, call]
+  }
+
+  player.press(escape)
+  expect player.look_lines() == ["Astrid grazes Bruse grazes Clover grazes", levels.all[0].hint]
+}
+
+test "the goats do what a look at the Answering Wall says" {
+  var player = Player.at_menu()
+  player.press("{down}\rld")
+  expect player.screen().contains(" 2:55")
+  expect player.look_lines() == ["Astrid 5 steps Bruse stays Clover → pen", "Shout"]
+  player.press("\r", 200)
+  expect [0, 1, 2].map(goat => player.tile_of(goat)) == [(19, 6), (13, 9), (20, 5)]
+  player.press("ln")
+  expect player.look_lines() == ["Astrid stays Bruse stays Clover home", "No call"]
+}
+
+test "a look counts the steps that are left of an earlier call" {
+  (tick, keys, clover, line) = each(
+    (10, "l", "7 steps", "Shout — too soon"),
+    (10, "ln", "7 steps", "No call"),
+    (60, "l", "7 steps", "Shout"),
+    (60, "ln", "4 steps", "No call"),
+    (105, "ln", "1 step", "No call"),
+  )
+  var player = Player.new()
+  player.press("ddd ", tick)
+  player.press(keys)
+  expect player.look_lines() == ["Astrid stays Bruse stays Clover {clover}", line]
+}
+
+test "a look says when night would fall" {
+  var player = Player.new()
+  player.wait_until(142 * 25)
+  player.press("lddd")
+  expect player.look_lines()
+    == ["Astrid stays Bruse stays Clover 3 steps", "Shout — Night has fallen"]
+}
+
+// This one has sent nine shouts due south, and has 3 voice left.
+fn Player.hoarse() -> Player {
+  var player = Player.new()
+  player.press("d".repeat(12))
+  for _ in 0..9 { player.press(" ", 15) }
+  player
+}
+
+test "a look says when the voice would be gone" {
+  var player = Player.hoarse()
+  player.wait_until(300)
+  player.press("a".repeat(9) + "l")
+  expect player.look_lines()
+    == ["Astrid stays Bruse stays Clover 7 steps", "Shout — Your voice is gone"]
+  player.press("s")
+  expect player.look_lines() == ["Astrid stays Bruse stays Clover 5 steps", "Murmur"]
+}
+
+test "a look says when there isn't enough voice, even if it's too soon as well" {
+  var player = Player.hoarse()
+  player.press("sl")
+  expect player.look_lines()[1] == "Shout — not enough voice"
+  player.press("s")
+  expect player.look_lines()[1] == "Murmur — too soon"
+
+  player.press(escape)
+  player.wait_until(300)
+  player.press("a".repeat(9) + "l")
+  expect player.look_lines()
+    == ["Astrid stays Bruse stays Clover stays", "Shout — not enough voice"]
+  player.press("s")
+  expect player.look_lines() == ["Astrid stays Bruse stays Clover 5 steps", "Murmur"]
+  player.press(" \r", 30)
+  expect player.app.game.voice == 2
+}
+
+test "a look gives both a refusal and an ending, with nothing cut off" {
+  var player = Player.at_menu()
+  player.press("{down.repeat(4)}\r")
+  player.app.game = Evening.new(evening.Level { ..levels.all[4], voice: 3 })
+  player.press(" l")
+  expect player.look_lines()[1] == "Shout — not enough voice — Your voice is gone"
+  expect player.look_lines()[0].contains("Eira") and not player.screen().contains("…")
+}
