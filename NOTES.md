@@ -36,7 +36,7 @@ None.
 - A look counts the calls in the air and what the goats remember. It runs until no call is in the air and no stray remembers one, or until the evening would end, so it doesn't show a nightfall that comes after all is still.
 - If a look's call can't be sent, it says `not enough voice`, or failing that `too soon`, and shows what follows with no call. Enter then sends none, then or later.
 - In a look, the line of goats says `home`, `→ pen`, `stays` or the number of steps, which counts those that are retraced.
-- A step has the color of the arrival that led it, whatever the goat meets on the way. A tile that both a direct call and an echo lead onto shows the latest step of each kind.
-- A trail ends in the goat's initial, or in the number of strays that would finish there. Goats, their labels and the boat are drawn over trails, and don't move aside for them.
+- A step has the color of the arrival that led it, whatever the goat meets on the way. It's drawn as an arrow, and a tile that both a direct call and an echo lead onto shows both colors.
+- A trail ends in the goat's initial, or in the number of strays that would finish there, underlined. Goats, their labels and the boat are drawn over trails, and don't move aside for them.
 - The tally counts the looks. An evening that's started, afresh or again, has its full light and no looks.
 - Any evening can be chosen from the menu, and Enter at the tally goes on to the next, whether or not this one was won. Nothing is saved.

@@ -1,8 +1,10 @@
-// Draws an evening on the map: the scenery, and then the aim, the calls, the goats and the boat.
+// Draws an evening on the map: the scenery, and then the aim, the calls, a look's trails, the goats
+// and the boat.
 import extra/tui { Frame, Style }
 import ./evening { Call, Evening, ticks_per_second }
 import ./faces { Vector, tile_size }
-import ./goat { Arrival, Goat }
+import ./forecast { Walk }
+import ./goat { Arrival, Goat, Step }
 import ./grid { Compass, Tile }
 import ./levels { map_height, map_width }
 import ./scenery { Patch, Percent, Rgb }
@@ -32,7 +34,7 @@ pub fn lure_color(arrival: Arrival) -> Rgb {
   if arrival.is_echo { echo_color } else { direct_color }
 }
 
-pub fn draw(edit frame: Frame, game: Evening) {
+pub fn draw(edit frame: Frame, game: Evening, walks: [Walk] = []) {
   for y in 0..map_height {
     for x in 0..map_width {
       patch = patch_at(game, Tile { x, y })
@@ -45,6 +47,7 @@ pub fn draw(edit frame: Frame, game: Evening) {
 
   if game.ending() is none { draw_aim(edit frame, game) }
   draw_calls(edit frame, game)
+  draw_trails(edit frame, game, walks)
   draw_goats(edit frame, game)
   draw_on_tile(edit frame, game, game.boat, "🚣", white)
 }
@@ -55,9 +58,12 @@ fn patch_at(game: Evening, tile: Tile) -> Patch {
   scenery.patch_at(game.herd.fjord, tile, game.now / ticks_per_second, dusk)
 }
 
+fn style_on(game: Evening, tile: Tile, ink: Rgb) -> Style {
+  Style { color: ink.color(), background: patch_at(game, tile).paper.color(), bold: true }
+}
+
 fn draw_on_tile(edit frame: Frame, game: Evening, tile: Tile, marks: Str, ink: Rgb) {
-  style = Style { color: ink.color(), background: patch_at(game, tile).paper.color(), bold: true }
-  frame.put(2 * tile.x, tile.y, marks, style)
+  frame.put(2 * tile.x, tile.y, marks, style_on(game, tile, ink))
 }
 
 fn cell_of(point: Vector) -> (Int, Int) { (point.x.floor_div(tile_size / 2), point.tile().y) }
@@ -132,6 +138,35 @@ fn draw_calls(edit frame: Frame, game: Evening) {
       ray_color(ray),
       min(50 + ray.strength, 100),
     )
+  }
+}
+
+// A trail is made of arrows, so that it can be told from the aim's dots even without color.
+fn draw_trails(edit frame: Frame, game: Evening, walks: [Walk]) {
+  for tile, steps in walks.flat_map(walk => copy walk.steps).group_by(step => step.to) {
+    finishers = walks.filter(walk => walk.finish == tile and not walk.steps.is_empty())
+    draw_trail_tile(edit frame, game, steps, finishers)
+  }
+}
+
+// The first cell shows who finishes on this tile, underlined so that a count isn't taken for a
+// label, or else a step onto it. Goats often come back along an echo, so the second cell has a step
+// of the other kind, if there is one.
+fn draw_trail_tile(edit frame: Frame, game: Evening, steps: [Step], finishers: [Walk]) {
+  first = finishers.last()?.steps.last() else steps[steps.size - 1]
+  mark = match finishers {
+    [] => "{arrow(first.lure.from)}"
+    [walk] => "{walk.name.initial.lower_ascii()}"
+    else => "{finishers.size}"
+  }
+
+  tile = first.to
+  style = style_on(game, tile, lure_color(first.lure))
+  frame.put(2 * tile.x, tile.y, mark, Style { ..style, underline: not finishers.is_empty() })
+  match steps.last_where(step => step.lure.is_echo != first.lure.is_echo)?.lure {
+    some(lure) =>
+      frame.put(2 * tile.x + 1, tile.y, arrow(lure.from), style_on(game, tile, lure_color(lure)))
+    none => frame.put(2 * tile.x + 1, tile.y, " ", style)
   }
 }
 

@@ -1,4 +1,5 @@
 import ./evening { Level }
+import ./forecast { Forecast }
 
 fn picture(game: Evening) -> Frame {
   var frame = Frame.new((80, 20))
@@ -137,4 +138,92 @@ test "the light that a look costs darkens the land, as if the time had passed" {
   ledge = Tile { x: 0, y: 0 }
   expect patch_at(looked, ledge) == patch_at(waited, ledge)
   expect patch_at(looked, ledge) != patch_at(evening_on("A\n@"), ledge)
+}
+
+fn look_picture(game: Evening, call: Call?) -> Frame {
+  var frame = Frame.new((80, 20))
+  draw(edit frame, game, Forecast(game, call).walks)
+  frame
+}
+
+// The marks on a tile. Each is followed by Y if it's yellow, P if it's pink and _ if it's
+// underlined.
+fn marks_at(frame: Frame, x: Int, y: Int) -> Text {
+  var marks = "", column = 0
+  for run in frame.runs()[y] {
+    for char in run.text.chars {
+      if column / 2 == x and char != ' ' {
+        marks.push_char(char)
+        if run.style.color == direct_color.color() { marks.push('Y') }
+        if run.style.color == echo_color.color() { marks.push('P') }
+        if run.style.underline { marks.push('_') }
+      }
+
+      column += tui.display_width("{char}")
+    }
+  }
+
+  marks
+}
+
+test "a trail is yellow for a call and pink for an echo, and ends in the goat's initial" {
+  frame = look_picture(Evening.new(levels.all[0]), :shout)
+  expect [6, 7, 8, 9, 10, 11].map(y => marks_at(frame, 18, y))
+    == ["🐐", "↓Y", "↓Y", "↓Y", "↓Y", "aY_"]
+
+  // Bruse's label hides his first step.
+  expect [8, 7, 6, 5, 4, 3].map(y => marks_at(frame, 11, y)) == ["🐐", "B", "↑P", "↑P", "↑P", "bP_"]
+}
+
+fn home_water_facing_clover() -> Evening {
+  var game = Evening.new(levels.all[0])
+  for _ in 0..3 { game.turn(:right) }
+  game
+}
+
+test "a tile that's retraced shows both the call and the echo" {
+  frame = look_picture(home_water_facing_clover(), :shout)
+  expect [7, 8, 9, 10, 11].map(y => marks_at(frame, 35 - y, y))
+    == ["↙Y", "↙Y", "cP_↙Y", "↗P↙Y", "↙Y"]
+}
+
+test "a goat that would come back to its tile is still drawn as a goat" {
+  var game = home_water_facing_clover()
+  game.call(:shout)
+  for _ in 0..60 { game.tick() }
+  frame = look_picture(game, none)
+  expect marks_at(frame, 26, 9) == "🐐" and marks_at(frame, 26, 8) == "CY↙Y"
+  expect marks_at(frame, 25, 10) == "↗P↙Y" and not frame.text().contains("c")
+}
+
+test "goats that would finish together are counted, but not one that's home already" {
+  var game = evening_on("A\nB\n.\n.\nC\n=\n@")
+  expect marks_at(look_picture(game, :murmur), 0, 5) == "3Y_"
+  game.call(:murmur)
+  for _ in 0..15 { game.tick() }
+  expect marks_at(look_picture(game, none), 0, 5) == "🐐"
+
+  // This pen's first stall isn't where the goats come in.
+  game = evening_on("~A\n~B\n~.\n~.\n~C\n==\n~@")
+  game.call(:murmur)
+  for _ in 0..15 { game.tick() }
+  expect marks_at(look_picture(game, none), 1, 5) == "2Y_"
+}
+
+test "a goat's initial shows where it would finish, though another goat's trail crosses there" {
+  var game = evening_on("A\n.\nB\n.\n.\n.\n.\n.\n.\n.\n@")
+  frame = look_picture(game, :murmur)
+  expect marks_at(frame, 0, 5) == "aY_" and marks_at(frame, 0, 7) == "bY_"
+}
+
+test "trails change only their own tiles, and never a goat, a label or the boat" {
+  var game = after_shout(each(0..levels.all.size), each(0, 45))
+  for _ in 0..each(0, 1, 3, 21) { game.turn(:right) }
+  (plain, looked) = (picture(game), look_picture(game, :shout))
+  trodden = Forecast(game, :shout).walks.flat_map(walk => walk.steps.map(step => step.to))
+  for tile in map_tiles() {
+    (before, after) = (marks_at(plain, tile.x, tile.y), marks_at(looked, tile.x, tile.y))
+    is_taken = before.char_list().first() is some('🐐' | '🚣' | 'A'..='E' | '2'..='5')
+    expect (after == before) == (is_taken or not trodden.has(tile))
+  }
 }

@@ -76,7 +76,10 @@ fn show_evening(app: App) {
 // The forecast is worked out afresh each time, so it can't be out of date.
 fn show_look(game: Evening, call: Call?) {
   foreseen = Forecast(game, call)
-  ui.canvas(height: :fixed(levels.map_height), (edit frame) => scene.draw(edit frame, game))
+  ui.canvas(height: :fixed(levels.map_height), (edit frame) => {
+    scene.draw(edit frame, game, foreseen.walks)
+  })
+
   ui.styled_text(foreseen.walks.map(walk => walk_status(game.herd.fjord, walk)), wraps: false)
   ui.label(look_line(game, call, foreseen.ending), style: Style { bold: true })
 }

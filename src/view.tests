@@ -415,3 +415,11 @@ test "a look gives both a refusal and an ending, with nothing cut off" {
   expect player.look_lines()[1] == "Shout — not enough voice — Your voice is gone"
   expect player.look_lines()[0].contains("Eira") and not player.screen().contains("…")
 }
+
+test "the map has trails only during a look" {
+  var player = Player.new()
+  for (keys, has_trail) in [("", false), ("l", true), ("n", false), ("s", true), ("\r", false)] {
+    player.press(keys)
+    expect player.screen().lines()[12].contains("┼a") == has_trail
+  }
+}
