@@ -12,10 +12,24 @@ It needs a UTF-8 terminal of at least 80 by 24, whose font has 🐐 and 🚣.
 | a, d | Turn your aim left or right. Dots show where a shout and its first echo would go |
 | Space | Shout, which costs 3 voice and carries far |
 | s | Murmur, which costs 1 and soon dies away |
+| l | Look before you call, which costs five seconds of light |
 | p | Pause. From there, r starts the evening again and m opens the menu |
 | q | Quit |
 
 A call spreads as a yellow arc, and its echoes are pink. A goat walks toward the strongest one that has reached it in the last three seconds. A direct call drowns its own echo until the goat forgets the call, so to lead a goat away from you, aim past it at the rock. The evening ends with a tally when every goat is home, night falls or your voice is gone.
+
+## Looking
+With more than five seconds of light left, `l` stops time and shows what would follow if you sent one call now and no other. It counts the calls in the air and what the goats remember, and runs until all is still or the evening would end. Night comes five seconds sooner, however many calls you try, and the tally counts your looks.
+
+| Key | What it does in a look |
+|-|-|
+| Space, s, n | Show a shout, a murmur or no call |
+| a, d | Turn your aim, which stays turned |
+| Enter | Send what's shown, and go on |
+| Escape | Go on without a call |
+| q | Quit |
+
+Each stray's trail is a line of arrows, yellow where a direct call leads the step and pink where an echo does. It ends in the goat's initial, in lower case, or in a count if several would finish there. Below the map, each goat is said to be `home`, to reach the pen (`→ pen`), to stay or to take so many steps. The next line names the call, and any ending that would follow. If it says `not enough voice` or `too soon`, you're seeing what follows with no call, and Enter sends none.
 
 ## What's proved
 The proofs are about the rules, on any map. They follow each ray of a call, and not the arc that the rays make together.
@@ -52,4 +66,4 @@ The evening
 - Arithmetic and indexes that aren't proved safe. The proofs say nothing about a tick in which one of those checks fails.
 
 ## The code
-The rules know nothing about the terminal. From the ground up, they're in src/ as grid, fjord, faces, sound, goat, herd and evening, and levels has the maps. src/proofs/ shows why the faces seal the rock. scenery, scene and tally turn an evening into cells and words, view has the screens and the keys, and app says which screen is up.
+The rules know nothing about the terminal. From the ground up, they're in src/ as grid, fjord, faces, sound, goat, herd and evening, forecast plays an evening ahead for a look, and levels has the maps. src/proofs/ shows why the faces seal the rock. scenery, scene and tally turn an evening into cells and words, view has the screens and the keys, and app says which screen is up.

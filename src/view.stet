@@ -22,7 +22,7 @@ const introduction = """
 
   A goat walks toward the loudest call that it has heard in the last three seconds, and stops at a cliff's edge. Rock sends a call back weaker, so aim past a goat and let the echo lead it.
 
-  A shout costs 3 voice and carries far. A murmur costs 1.
+  A shout costs 3 voice and carries far. A murmur costs 1. Press l to stop time and look at where a call would lead the goats, which costs five seconds of light.
   """
 
 const rowing_keys: List<(Key, Compass)> = [

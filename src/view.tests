@@ -423,3 +423,19 @@ test "the map has trails only during a look" {
     expect player.screen().lines()[12].contains("┼a") == has_trail
   }
 }
+
+test "the menu explains looking, and fits 80 by 24" {
+  var player = Player.at_menu()
+  screen = player.screen()
+  for part in [
+    "Calling the Goats Home",
+    "Press l",
+    "seconds of light.",
+    "5. The Hidden",
+    "push off",
+  ] {
+    expect screen.contains(part)
+  }
+
+  expect not screen.contains("…")
+}

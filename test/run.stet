@@ -29,6 +29,14 @@ fn main() {
   wait_for(terminal, edit screen, "Calling the Goats Home")
   terminal.add("\r".bytes)
   wait_for(terminal, edit screen, "murmur  p pause")
+  terminal.add("l".bytes)
+  wait_for(terminal, edit screen, "Astrid → pen    Bruse 5 steps")
+  terminal.add("s".bytes)
+  wait_for(terminal, edit screen, "Astrid → pen    Bruse stays")
+
+  // A lone Escape is only known for one after a short wait.
+  terminal.add("\x1b".bytes)
+  wait_for(terminal, edit screen, "Astrid grazes")
   terminal.add(" ".bytes)
   wait_for(terminal, edit screen, "Astrid ↓ call")
   wait_for(terminal, edit screen, "Astrid home")
