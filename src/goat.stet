@@ -97,7 +97,7 @@ pub spec fn has_listened(before: Goat, to: Tile, memory: [Arrival], rays: [Ray],
 }
 
 pub fn Goat.listen(edit self, rays: [Ray], now: Size) {
-  claim @name == old @name and @tile == old @tile
+  claim @name == old @name and @tile == old @tile and @trail == old @trail
   claim has_listened(old self, @tile, @memory, rays, now)
   claim has_listened_in_order(old self, @memory, rays, now)
 
@@ -145,11 +145,20 @@ pub spec fn has_followed(fjord: Fjord, from: Tile, to: Tile, memory: [Arrival]) 
   }
 }
 
+// The trail gained the step that the goat took, if it took one, with the arrival that led it.
+pub spec fn has_traced(before: Goat, after: Goat, memory: [Arrival]) -> Bool {
+  if after.tile == before.tile { return after.trail == before.trail }
+  any at, lure in memory {
+    is_lure_at(memory, at) and after.trail == before.trail + [Step { to: after.tile, lure }]
+  }
+}
+
 // Takes a step, and hears the rays that it meets beyond the tile where it has just listened. They
 // would be behind it by the next tick.
 pub fn Goat.walk(edit self, fjord: Fjord, rays: [Ray], now: Size) {
   claim @name == old @name
   claim has_followed(fjord, old @tile, @tile, old @memory)
+  claim has_traced(old self, self, old @memory)
 
   // Whatever it hears, it never goes over an edge, or jumps across one.
   claim @tile == old @tile or fjord.at(@tile) is :ledge | :pen

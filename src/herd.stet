@@ -1,7 +1,8 @@
 // All of a fjord's goats, and the count of those that are home.
 import ./fjord { Fjord }
 import ./goat {
-  Arrival, Goat, has_followed, has_listened, has_listened_in_order, has_met_in_order, is_made_by,
+  Arrival, Goat, has_followed, has_listened, has_listened_in_order, has_met_in_order, has_traced,
+  is_made_by,
 }
 import ./sound { Ray }
 
@@ -59,10 +60,13 @@ pub spec fn has_responded(fjord: Fjord, before: Goat, after: Goat, rays: [Ray], 
         has_listened(before, before.tile, heard, rays, now)
           and has_listened_in_order(before, heard, rays, now)
           and has_followed(fjord, before.tile, after.tile, heard)
+          and has_traced(before, after, heard)
           and has_met_in_order(before.tile, after.tile, heard, after.memory, rays, now)
       }
     } else {
-      after.tile == before.tile and has_listened_in_order(before, after.memory, rays, now)
+      after.tile == before.tile
+        and after.trail == before.trail
+        and has_listened_in_order(before, after.memory, rays, now)
     }
 }
 
