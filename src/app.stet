@@ -1,6 +1,7 @@
 // Which evening is being played, and whether it's running. This module knows nothing about the
 // terminal.
 import ./evening { Call, Evening, Level }
+import ./forecast { after_call }
 import ./levels
 
 // A look holds the call that it's showing, if any.
@@ -30,8 +31,11 @@ pub fn App.open_look(edit self) {
   @stage = :looking(:shout)
 }
 
+// Play goes on from the very evening that a forecast of this call starts from.
 pub fn App.close_look(edit self, call: Call?) {
-  if call is some(sent) { @game.call(sent) }
+  claim @game == after_call(old @game, call) and @stage is :playing
+
+  @game = after_call(@game, call)
   @stage = :playing
 }
 

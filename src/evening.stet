@@ -179,6 +179,21 @@ pub fn Evening.look(edit self) {
   @looks += 1
 }
 
+// All that a tick does to the calls and the goats, in which the boat and the aim have no part.
+pub spec fn is_next(before: Evening, after: Evening) -> Bool {
+  after.now == before.now + 1
+    and after.voice == before.voice
+    and after.dark_at == before.dark_at
+    and after.rays == before.rays.filter_map(ray => ray.advanced(before.herd.fjord))
+    and advanced(before.herd, after.rays, after.now) == some(after.herd)
+}
+
+// Herd.advance, in a form that a claim can call.
+fn advanced(take herd: Herd, rays: [Ray], now: Size) -> Herd? {
+  herd.advance(rays, now)
+  herd
+}
+
 pub fn Evening.tick(edit self) {
   claim @voice == old @voice and @herd.goats.size == old @herd.goats.size
 
@@ -203,6 +218,12 @@ pub fn Evening.tick(edit self) {
   claim if (old self).ending() is none {
     @rays == (old @rays).filter_map(ray => ray.advanced(@herd.fjord))
   }
+
+  claim if (old self).ending() is none { is_next(old self, self) }
+
+  // No step is ever taken off a trail, and once all is still, it stays so.
+  claim every i, goat in old @herd.goats { goat.trail.is_prefix_of(@herd.goats[i].trail) }
+  claim if (old self).is_still() { @is_still() and @herd.goats == old @herd.goats }
 
   if @ending() is not none { return }
   @now += 1
