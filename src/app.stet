@@ -26,6 +26,13 @@ pub fn App.start(edit self) {
 }
 
 pub fn App.open_look(edit self) {
+  // A look is open just if it was paid for.
+  claim if (old @game).can_look() {
+    @stage == :looking(:shout) and @game.looks == old @game.looks + 1
+  } else {
+    self == old self
+  }
+
   if not @game.can_look() { return }
   @game.look()
   @stage = :looking(:shout)

@@ -34,6 +34,18 @@ const rowing_keys: List<(Key, Compass)> = [
 
 // This runs again after every key or timer, so it changes the state only inside a handler.
 pub fn show(edit app: App) {
+  // Whatever happens in a look, no time passes, no more light goes and no goat hears or moves.
+  // While it stays open, no voice is spent and no call is sent.
+  claim if old app.stage is :looking(_) {
+    app.game.herd == old app.game.herd
+      and app.game.now == old app.game.now
+      and app.game.dark_at == old app.game.dark_at
+  }
+
+  claim if old app.stage is :looking(_) and app.stage is :looking(_) {
+    app.game.voice == old app.game.voice and app.game.rays == old app.game.rays
+  }
+
   ui.with_size((columns, rows) => {
     if columns < screen_columns or rows < screen_rows {
       // The evening's timer isn't running here, so no daylight is lost.
