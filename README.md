@@ -51,6 +51,12 @@ The evening
 - It's won just when every goat is in the pen. Otherwise it ends at dark, or once there's no voice left, no call in the air and none in a stray's mind. After that, time stops.
 - Rowing and aiming change nothing about the goats, the calls or the voice.
 
+Looking
+- A look needs more than five seconds of light, in an evening that hasn't ended. It brings the dark five seconds sooner, adds one to the count, and changes nothing else about the evening. Nothing else moves the dark, and an evening begins with its full light and no looks.
+- While a look is open, whatever is pressed, no time passes, no more light or voice is spent, no call is sent, and no goat hears anything or moves.
+- What a look works out runs until all is still or the evening ends, and no further. Each step in it comes with the arrival that led it.
+- It comes true. If you send that call, and then only row, aim and wait, then once all is still or the evening is over, every goat has taken exactly those steps, and any ending that it foresaw is the one that you have. Putting it on the screen is only tested.
+
 ## What's only tested
 - That no call slips between two rocks that touch only at their tips, or is heard through them.
 - Which of two faces in a ray's way reflects it first, and just where and which way it comes out of a corner.
@@ -58,6 +64,7 @@ The evening
 - That a call's rays are close and slow enough that it can't pass through a goat unheard.
 - That each evening can be won, with half of its voice and daylight.
 - Reading a map, what a call costs, when one may be sent, the length of a stride and of the daylight, and rowing.
+- A look's trails and words, why it says that a call can't be sent, and that Enter sends the call that's shown and Escape none.
 - The tally's words, the screen, the keys and the pace of play.
 
 ## What's checked at run time
@@ -66,4 +73,4 @@ The evening
 - Arithmetic and indexes that aren't proved safe. The proofs say nothing about a tick in which one of those checks fails.
 
 ## The code
-The rules know nothing about the terminal. From the ground up, they're in src/ as grid, fjord, faces, sound, goat, herd and evening, forecast plays an evening ahead for a look, and levels has the maps. src/proofs/ shows why the faces seal the rock. scenery, scene and tally turn an evening into cells and words, view has the screens and the keys, and app says which screen is up.
+The rules know nothing about the terminal. From the ground up, they're in src/ as grid, fjord, faces, sound, goat, herd and evening, forecast plays an evening ahead for a look, and levels has the maps. src/proofs/ shows why the faces seal the rock, and why a look comes true. scenery, scene and tally turn an evening into cells and words, view has the screens and the keys, and app says which screen is up.
