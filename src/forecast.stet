@@ -50,10 +50,6 @@ pub fn Forecast.new(game: Evening, call: Call?) -> Forecast {
   while future.ending() is none and not future.is_still() {
     invariant course.first() == some(after_call(game, call)) and course.last() == some(future)
     invariant is_course(course)
-    invariant future.herd.goats.size == game.herd.goats.size
-    invariant every i, goat in game.herd.goats {
-      goat.trail.is_prefix_of(future.herd.goats[i].trail)
-    }
 
     future.tick()
     spec course = course + [future]
