@@ -52,7 +52,7 @@ The evening
 - Rowing and aiming change nothing about the goats, the calls or the voice.
 
 Looking
-- A look needs more than five seconds of light, in an evening that hasn't ended. It brings the dark five seconds sooner, adds one to the count, and changes nothing else about the evening. Nothing else moves the dark, and an evening begins with its full light and no looks.
+- A look needs more than five seconds of light, in an evening that hasn't ended. It brings the dark five seconds sooner, and adds one to the count. Opening it changes nothing about the goats, the calls, the voice or the time. Nothing else moves the dark, and an evening begins with its full light and no looks.
 - While a look is open, whatever is pressed, no time passes, no more light or voice is spent, no call is sent, and no goat hears anything or moves.
 - What a look works out runs until all is still or the evening ends, and no further. Each step in it comes with the arrival that led it.
 - It comes true. If you send that call, and then only row, aim and wait, then once all is still or the evening is over, every goat has taken exactly those steps, and any ending that it foresaw is the one that you have. Putting it on the screen is only tested.

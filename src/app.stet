@@ -33,6 +33,10 @@ pub fn App.open_look(edit self) {
     self == old self
   }
 
+  // It costs nothing but the light.
+  claim @game.herd == old @game.herd and @game.now == old @game.now
+  claim @game.voice == old @game.voice and @game.rays == old @game.rays
+
   if not @game.can_look() { return }
   @game.look()
   @stage = :looking(:shout)
