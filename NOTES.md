@@ -1,7 +1,7 @@
 # Notes
 
 ## Open questions
-None.
+- Should a waiting call follow the boat and the aim after a look? It's meant to go from where the boat is then, along the aim that I have then. But if I leave a look by Enter and row or aim before it goes, the look would have lied (rule 9), and dropping the call would make the look cost more than light (rule 10). So for now, Enter fixes it as it was shown.
 
 ## Rules that must always hold
 1. A goat never hears a call that hasn't reached it, and never moves until one has.
@@ -14,6 +14,8 @@ None.
 8. A call never passes through a goat that's still out without the goat hearing it, whether the goat is standing or stepping.
 9. A look never lies. If I press Enter, and neither call nor look again, every goat takes exactly the steps shown, and any ending shown is the one that I get.
 10. Looking costs five seconds of light and nothing else. Whatever I try in a look, no voice is spent, and no goat hears it or moves, until I send it.
+11. One press sends one call at most.
+12. Two calls are never less than 0.6 seconds apart.
 
 ## Other rules that a player would notice
 - Calls are aimed. A call spreads 15 degrees to each side of its aim, and each key turns the aim by 15 degrees.
@@ -28,15 +30,19 @@ None.
 - Goats can share a tile. Their label then shows how many there are, and the way that one of them wants to go.
 - A goat's label is above it, or on the nearest free tile if the boat or another goat is there.
 - The pen can be entered from any side.
-- A call within 0.6 seconds of the last one, or one that costs more voice than is left, isn't sent and costs nothing.
+- A press less than 0.2 seconds after the last call, or one that costs more voice than is left, does nothing, and leaves a waiting call as it is.
+- In play, a press from 0.2 seconds after the last call, but before 0.6, makes a call wait, in place of any that was waiting. At 0.6 seconds it goes as if the key were pressed then, after any stroke at that moment. Only then is it paid for, and only then does it count as the last call.
+- While a call waits, `Drawing breath to shout` or `Drawing breath to murmur` takes the place of the hint. A look has its own line there, which doesn't mention it.
+- A call keeps waiting through a pause or a look, and while the terminal is too small. If the evening ends before it's due, or just as it is, it's dropped, unpaid and uncounted, and the hint is back.
 - When the voice runs out, the evening goes on until the last echo has died and the goats have forgotten it.
 - Time stops during a pause or a look, and while the terminal is too small. A look stays open then, and costs no more.
 - A look can be taken only during play, with more than five seconds of light left. The gauge, the clock and the dusk on the map show its cost at once.
 - A look opens showing a shout. The arrows and p do nothing in it, and the aim stays turned afterward. A stroke that was asked for before the look is still taken after it.
-- A look counts the calls in the air and what the goats remember. It runs until no call is in the air and no stray remembers one, or until the evening would end, so it doesn't show a nightfall that comes after all is still.
-- If a look's call can't be sent, it says `not enough voice`, or failing that `too soon`, and shows what follows with no call. Enter then sends none, then or later.
+- A look counts a waiting call, the calls in the air and what the goats remember. It runs until no call is waiting or in the air and no stray remembers one, or until the evening would end, so it doesn't show a nightfall that comes after all is still.
+- If a look's call can't be sent, it says `not enough voice`, or failing that `too soon`, and shows what follows without it. Enter then neither sends it nor makes it wait.
+- A look shows a waiting call going along the look's aim, from where the boat would be by then. After Enter it goes just so, however I row and aim, unless I replace it or look again. After Escape it follows the boat and the aim as usual.
 - In a look, the line of goats says `home`, `→ pen`, `stays` or the number of steps, which counts those that are retraced.
 - A step has the color of the arrival that led it, whatever the goat meets on the way. It's drawn as an arrow, and a tile that both a direct call and an echo lead onto shows both colors.
 - A trail ends in the goat's initial, or in the number of strays that would finish there, underlined. Goats, their labels and the boat are drawn over trails, and don't move aside for them.
-- The tally counts the looks. An evening that's started, afresh or again, has its full light and no looks.
+- The tally counts the looks. An evening that's started, afresh or again, has its full light, no looks and no call waiting.
 - Any evening can be chosen from the menu, and Enter at the tally goes on to the next, whether or not this one was won. Nothing is saved.
