@@ -12,6 +12,9 @@ const stroke_ticks = 3
 // A pause between calls, so that a key that's held down doesn't use up the voice at once.
 const breath_ticks = 15
 
+// A press this soon after a call is ignored, so that a double tap costs nothing.
+const double_tap_ticks = 5
+
 const turn_degrees = 15
 
 // The light that a look costs.
@@ -36,6 +39,8 @@ pub type Evening {
   pub readonly aim: Bearing = 0,
   pub readonly rays: List<Ray> = [],
   pub readonly calls: List<Call> = [],
+  // A call that was asked for early, and goes once there's breath for it.
+  pub readonly waiting: Call? = none,
   pub readonly voice: Size,
   pub readonly full_voice: Size,
   pub readonly looks: Size = 0,
@@ -59,6 +64,11 @@ pub type Evening {
   claim if @calls.is_empty() {
     @rays.is_empty() and every goat in @herd.goats { goat.memory.is_empty() }
   }
+  // A call waits only for breath, and only while there's voice for it and an evening to send it in.
+  claim if @waiting is some(call) {
+    @now < @next_call_at and call.cost <= @voice and not is_cut_off(@herd, @now, @dark_at)
+  }
+  claim if @calls.is_empty() { @next_call_at == 0 }
   // Nothing tops up the voice, takes back a call, puts off the dark or moves the land.
   claim every method {
     @full_voice == old @full_voice
@@ -68,16 +78,23 @@ pub type Evening {
       and @herd.fjord == old @herd.fjord
   }
   // Goats and time move only in a tick, and rays only there and in a call.
-  claim every method except [tick] { @herd == old @herd and @now == old @now }
-  claim every method except [tick, call] { @rays == old @rays }
-  claim every method except [call] { @calls == old @calls and @next_call_at == old @next_call_at }
+  claim every method except [tick, advance] { @herd == old @herd and @now == old @now }
+  claim every method except [tick, advance, press, call] { @rays == old @rays }
+  claim every method except [tick, press, call] {
+    @calls == old @calls and @next_call_at == old @next_call_at and @waiting == old @waiting
+  }
   claim every method except [look] { @dark_at == old @dark_at }
+
+// Every goat is home or night has fallen, whatever voice is left.
+spec fn is_cut_off(herd: Herd, now: Int, dark_at: Int) -> Bool {
+  herd.is_all_home() or now >= dark_at
+}
 
 // The goats' claims count in ticks.
 claim memory_ticks == 3 * ticks_per_second
 
 pub fn Evening.new(level: Level) -> Evening {
-  claim result.voice == level.voice and result.rays.is_empty()
+  claim result.voice == level.voice and result.rays.is_empty() and result.waiting is none
   claim result.calls.is_empty() and result.now == 0 and result.herd.home.is_empty()
   claim result.looks == 0 and result.light() == level.daylight_seconds * ticks_per_second
 
@@ -123,8 +140,10 @@ pub fn Evening.ending(self) -> Ending? {
   none
 }
 
-// Whether no call is in the air, and no stray remembers one.
-pub fn Evening.is_still(self) -> Bool { @rays.is_empty() and not @herd.is_stirring() }
+// Whether no call is waiting or in the air, and no stray remembers one.
+pub fn Evening.is_still(self) -> Bool {
+  @waiting is none and @rays.is_empty() and not @herd.is_stirring()
+}
 
 // The stroke is taken as soon as the oars are ready.
 pub fn Evening.row(edit self, way: Compass) { @wanted_stroke = way }
@@ -156,6 +175,17 @@ pub fn Evening.call(edit self, call: Call) {
   @next_call_at = @now + breath_ticks
 }
 
+// Sends the call, or lets it wait if it's only a moment early.
+pub fn Evening.press(edit self, call: Call) {
+  if @ending() is not none { return }
+  last_call_at = @next_call_at - breath_ticks
+  match @refusal(call) {
+    none => @call(call)
+    some(:too_soon) if @now - last_call_at >= double_tap_ticks => @waiting = call
+    else => {}
+  }
+}
+
 pub fn Evening.can_look(self) -> Bool {
   claim result == (@ending() is none and @dark_at - @now > 5 * ticks_per_second)
 
@@ -179,7 +209,8 @@ pub fn Evening.look(edit self) {
   @looks += 1
 }
 
-// All that a tick does to the calls and the goats, in which the boat and the aim have no part.
+// All that a tick does to the calls and the goats, short of sending a waiting call. The boat and
+// the aim have no part in it.
 pub spec fn is_next(before: Evening, after: Evening) -> Bool {
   after.now == before.now + 1
     and after.voice == before.voice
@@ -194,7 +225,19 @@ fn advanced(take herd: Herd, rays: [Ray], now: Size) -> Herd? {
   herd
 }
 
+// A waiting call goes last, just as if its key were pressed once the tick was over.
 pub fn Evening.tick(edit self) {
+  waiting = @waiting.take()
+  @advance()
+  if waiting is some(call) and @ending() is none {
+    if @now < @next_call_at { @waiting = call } else { @call(call) }
+  }
+}
+
+// Moves the rays, the goats and the boat on by a tick.
+fn Evening.advance(edit self) {
+  proved require @waiting is none
+
   claim @voice == old @voice and @herd.goats.size == old @herd.goats.size
 
   // The tally doesn't change once the evening is over.

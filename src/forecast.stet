@@ -12,7 +12,7 @@ pub data Walk { name: Name, steps: List<Step>, finish: Tile }
 // There's a walk for each goat, in the herd's order. `course` is the evening at each tick ahead.
 pub data Forecast { walks: List<Walk>, ending: Ending?, course: ProofOnly<List<Evening>> }
 
-// The evening is over, or no call is in the air and no stray remembers one.
+// The evening is over, or no call is waiting or in the air and no stray remembers one.
 spec fn is_settled(game: Evening) -> Bool { game.ending() is not none or game.is_still() }
 
 // Each evening but the first is a tick after the one before, which hadn't settled.
