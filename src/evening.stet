@@ -27,6 +27,12 @@ pub table Call | cost: Size | strength: Strength | title: Str {
   murmur       | 1          | 50                 | "Murmur"
 }
 
+// Where a call goes from, and which way.
+pub data Stance { boat: Tile, aim: Bearing }
+
+// A call that was asked for early. It follows the boat and the aim, unless a look has fixed them.
+pub data Waiting { call: Call, fixed: Stance? = none }
+
 pub type Turn = left | right
 
 pub type Refusal = not_enough_voice | too_soon
@@ -39,8 +45,7 @@ pub type Evening {
   pub readonly aim: Bearing = 0,
   pub readonly rays: List<Ray> = [],
   pub readonly calls: List<Call> = [],
-  // A call that was asked for early, and goes once there's breath for it.
-  pub readonly waiting: Call? = none,
+  pub readonly waiting: Waiting? = none,
   pub readonly voice: Size,
   pub readonly full_voice: Size,
   pub readonly looks: Size = 0,
@@ -65,9 +70,10 @@ pub type Evening {
     @rays.is_empty() and every goat in @herd.goats { goat.memory.is_empty() }
   }
   // A call waits only for breath, and only while there's voice for it and an evening to send it in.
-  claim if @waiting is some(call) {
-    @now < @next_call_at and call.cost <= @voice and not is_cut_off(@herd, @now, @dark_at)
+  claim if @waiting is some(waiting) {
+    @now < @next_call_at and waiting.call.cost <= @voice and not is_cut_off(@herd, @now, @dark_at)
   }
+  claim if @waiting?.fixed is some(stance) { @herd.fjord.at(stance.boat) is :water }
   claim if @calls.is_empty() { @next_call_at == 0 }
   // Nothing tops up the voice, takes back a call, puts off the dark or moves the land.
   claim every method {
@@ -79,9 +85,11 @@ pub type Evening {
   }
   // Goats and time move only in a tick, and rays only there and in a call.
   claim every method except [tick, advance] { @herd == old @herd and @now == old @now }
-  claim every method except [tick, advance, press, call] { @rays == old @rays }
-  claim every method except [tick, press, call] {
-    @calls == old @calls and @next_call_at == old @next_call_at and @waiting == old @waiting
+  claim every method except [tick, advance, press, call, call_from] { @rays == old @rays }
+  claim every method except [tick, press, call, call_from] {
+    @calls == old @calls
+      and @next_call_at == old @next_call_at
+      and @waiting?.call == old @waiting?.call
   }
   claim every method except [look] { @dark_at == old @dark_at }
 
@@ -168,10 +176,17 @@ pub fn Evening.call(edit self, call: Call) {
     self == old self
   }
 
-  if not @can_call(call) { return }
+  if @can_call(call) { @call_from(call, @stance()) }
+}
+
+fn Evening.stance(self) -> Stance { Stance { boat: @boat, aim: @aim } }
+
+fn Evening.call_from(edit self, call: Call, from: Stance) {
+  proved require @can_call(call) and @herd.fjord.at(from.boat) is :water
+
   @voice -= call.cost
   @calls.push(call)
-  @rays.append(sound.arc(@boat, @aim, call.strength))
+  @rays.append(sound.arc(from.boat, from.aim, call.strength))
   @next_call_at = @now + breath_ticks
 }
 
@@ -181,9 +196,21 @@ pub fn Evening.press(edit self, call: Call) {
   last_call_at = @next_call_at - breath_ticks
   match @refusal(call) {
     none => @call(call)
-    some(:too_soon) if @now - last_call_at >= double_tap_ticks => @waiting = call
+    some(:too_soon) if @now - last_call_at >= double_tap_ticks => @waiting = Waiting { call }
     else => {}
   }
+}
+
+// Makes a waiting call go as it would if no more keys were pressed, so that a look can promise it.
+pub fn Evening.fix_waiting_call(edit self) {
+  waiting = @waiting else return
+  boat = if @next_stroke_at <= @next_call_at { @boat_after_stroke() } else { @boat }
+  @waiting = Waiting { ..waiting, fixed: Stance { boat, aim: @aim } }
+}
+
+fn Evening.boat_after_stroke(self) -> Tile {
+  way = @wanted_stroke else return @boat
+  if @herd.fjord.at(@boat.toward(way)) is :water { @boat.toward(way) } else { @boat }
 }
 
 pub fn Evening.can_look(self) -> Bool {
@@ -193,10 +220,15 @@ pub fn Evening.can_look(self) -> Bool {
 }
 
 // Pays for a look. It brings the dark forward and leaves `now` alone, since the goats' strides and
-// memories count by that.
+// memories count by that. It ends what an earlier look promised about a waiting call.
 pub fn Evening.look(edit self) {
   claim if (old self).can_look() {
-    self == Evening { ..old self, dark_at: old @dark_at - look_ticks, looks: old @looks + 1 }
+    self == Evening {
+      ..old self,
+      dark_at: old @dark_at - look_ticks,
+      looks: old @looks + 1,
+      waiting: (old @waiting).map(waiting => Waiting { call: waiting.call }),
+    }
   } else {
     self == old self
   }
@@ -207,6 +239,7 @@ pub fn Evening.look(edit self) {
   if not @can_look() { return }
   @dark_at -= look_ticks
   @looks += 1
+  if edit @waiting is some(waiting) { waiting.fixed = none }
 }
 
 // All that a tick does to the calls and the goats, short of sending a waiting call. The boat and
@@ -227,10 +260,14 @@ fn advanced(take herd: Herd, rays: [Ray], now: Size) -> Herd? {
 
 // A waiting call goes last, just as if its key were pressed once the tick was over.
 pub fn Evening.tick(edit self) {
-  waiting = @waiting.take()
+  held = @waiting.take()
   @advance()
-  if waiting is some(call) and @ending() is none {
-    if @now < @next_call_at { @waiting = call } else { @call(call) }
+  waiting = held else return
+  if @ending() is not none { return }
+  if @now < @next_call_at {
+    @waiting = waiting
+  } else {
+    @call_from(waiting.call, waiting.fixed else @stance())
   }
 }
 
@@ -273,8 +310,9 @@ fn Evening.advance(edit self) {
   @rays = @rays.filter_map(ray => ray.advanced(@herd.fjord))
   @herd.advance(@rays, @now)
 
-  if @now >= @next_stroke_at and @wanted_stroke.take() is some(way) {
-    if @herd.fjord.at(@boat.toward(way)) is :water { @boat = @boat.toward(way) }
+  if @now >= @next_stroke_at and @wanted_stroke is not none {
+    @boat = @boat_after_stroke()
+    @wanted_stroke = none
     @next_stroke_at = @now + stroke_ticks
   }
 }

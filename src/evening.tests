@@ -179,7 +179,7 @@ test "a press is ignored for 0.2 seconds after a call, waits until 0.6, and then
   while evening.now < 40 {
     is_sent = ticks >= 5 and evening.now >= 15
     expect evening.voice == if is_sent { 6 } else { 7 }
-    expect (evening.waiting == :murmur) == (ticks >= 5 and not is_sent)
+    expect (evening.waiting?.call == :murmur) == (ticks >= 5 and not is_sent)
     evening.tick()
   }
 }
@@ -231,7 +231,7 @@ test "a waiting call is dropped if the last goat comes home before it's due, or 
   evening.press(:shout)
   evening.wait(5)
   evening.press(:shout)
-  expect evening.waiting == :shout
+  expect evening.waiting?.call == :shout
   evening.wait(20)
   evening.press(:shout)
   expect evening.ending() == :all_home and evening.now == 30 and evening.waiting is none

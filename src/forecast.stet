@@ -35,8 +35,8 @@ spec fn has_walks(before: Evening, after: Evening, walks: [Walk]) -> Bool {
     }
 }
 
-// Returns what would follow from sending this call now and no other. One that can't be sent is the
-// same as none.
+// Returns what would follow from sending this call now and asking for no other. One that can't be
+// sent is the same as none.
 pub fn Forecast.new(game: Evening, call: Call?) -> Forecast {
   // It runs until the evening first settles, and shows what has happened by then.
   claim result.course.first() == some(after_call(game, call)) and is_course(result.course)
@@ -62,8 +62,10 @@ pub fn Forecast.new(game: Evening, call: Call?) -> Forecast {
   Forecast { walks, ending: future.ending(), course: proof_only(course) }
 }
 
+// A waiting call is fixed, or rowing and aiming could change what follows.
 pub fn after_call(take game: Evening, call: Call?) -> Evening {
   if call is some(sent) { game.call(sent) }
+  game.fix_waiting_call()
   game
 }
 

@@ -101,6 +101,61 @@ test "it foresees a win" {
   expect routes(Forecast(game, :murmur)) == ["0,1"] and Forecast(game, :murmur).ending == :all_home
 }
 
+// A shout due south has left the map, and another waits, with the aim on Clover.
+fn drawing_breath() -> Evening {
+  var game = aimed(0, 180)
+  game.call(:shout)
+  game.wait_until(12)
+  game.press(:shout)
+  game.aim_at(45)
+  game
+}
+
+test "a waiting call counts, though all else is still, and one that's tried is too soon" {
+  game = drawing_breath()
+  expect game.rays.is_empty()
+  expect routes(Forecast(game, each(none, Call.murmur))) == ["", "", clover_down_and_back]
+}
+
+test "it foresees a nightfall that the look's cost brings before a waiting call" {
+  var game = aimed(0, 180)
+  game.wait_until(145 * 25 - 14)
+  game.call(:shout)
+  game.wait_until(145 * 25 - 2)
+  game.press(:shout)
+  game.look()
+  expect game.waiting is not none and Forecast(game, none).ending == :dark
+}
+
+// The oars may be ready before the call is due, just as it is, or after.
+test "fixing a waiting call changes nothing if no more keys are pressed" {
+  (first_stroke_at, look_at) = (each(8..=12), each(13, 14))
+  var game = aimed(0, 180)
+  game.call(:shout)
+  game.wait_until(first_stroke_at)
+  game.press(:shout)
+  game.row(:east)
+  game.wait_until(look_at)
+  game.row(:north)
+  var fixed = after_call(game, none)
+  game.wait_until(15)
+  fixed.wait_until(15)
+  expect fixed == game and game.calls.size == 2
+}
+
+test "a fixed call follows the aim again once it's replaced, or there's another look" {
+  var game = drawing_breath()
+  var fixed = after_call(game, none)
+  if each(true, false) {
+    game.look()
+    fixed.look()
+  } else {
+    fixed.press(:shout)
+  }
+
+  expect fixed == game
+}
+
 // At tick 90, Clover follows the first shout's echo into the second shout.
 test "a step is led by what the goat had heard before it, and not by what it steps into" {
   var game = aimed(0, 15)
@@ -164,6 +219,27 @@ test "whatever came before, the goats take the steps that were shown, and a show
   expect shown.walks.map(walk => walk.steps) == watch(edit game, 200)
   expect shown.walks.map(walk => walk.finish) == game.herd.goats.map(goat => goat.tile)
   if shown.ending is not none { expect game.ending() == shown.ending }
+}
+
+test "a look at a waiting call comes true, however the player rows and aims before it goes" (
+  level: u8,
+  calls: [Call; 2],
+  aims: [u8; 2],
+  wait: u8,
+  stroke: Compass?,
+  shown_call: Call?,
+) {
+  var game = aimed(level % levels.all.size, inland(aims[0]))
+  game.press(calls[0])
+  game.wait_until(5 + wait % 10)
+  game.press(calls[1])
+  if stroke is some(way) { game.row(way) }
+  game.look()
+  game.aim_at(inland(aims[1]))
+  shown = Forecast(game, shown_call)
+  game = after_call(game, shown_call)
+  expect shown.walks.map(walk => walk.steps) == watch(edit game, 215)
+  expect game.calls == [calls[0], calls[1]] and game.is_still()
 }
 
 // An aim from due west to due east by way of north, where most of the goats are.

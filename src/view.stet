@@ -181,7 +181,7 @@ fn look_controls(edit app: App, shown: Call?) {
   if ui.is_pressed(:char('n')) { app.stage = :looking(none) }
   aim_controls(edit app.game)
   if ui.is_pressed(:enter) { app.close_look(shown) }
-  if ui.is_pressed(:escape) { app.close_look(none) }
+  if ui.is_pressed(:escape) { app.stage = :playing }
 }
 
 fn aim_controls(edit game: Evening) {
