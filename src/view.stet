@@ -82,7 +82,11 @@ fn screen(edit app: App) {
 fn show_evening(app: App) {
   ui.canvas(height: :fixed(levels.map_height), (edit frame) => scene.draw(edit frame, app.game))
   ui.styled_text(app.game.herd.goats.map(goat => goat_status(app.game, goat)), wraps: false)
-  ui.label(app.level().hint, style: Style { italic: true })
+  if app.game.waiting is some(waiting) {
+    ui.label("Drawing breath to {waiting.call.name}", style: Style { bold: true })
+  } else {
+    ui.label(app.level().hint, style: Style { italic: true })
+  }
 }
 
 // The forecast is worked out afresh each time, so it can't be out of date.
@@ -160,8 +164,8 @@ fn play_controls(edit app: App) {
   }
 
   aim_controls(edit game)
-  if ui.is_pressed(:char(' ')) { game.call(:shout) }
-  if ui.is_pressed(:char('s')) { game.call(:murmur) }
+  if ui.is_pressed(:char(' ')) { game.press(:shout) }
+  if ui.is_pressed(:char('s')) { game.press(:murmur) }
   if ui.is_pressed(:char('l')) { app.open_look() }
 }
 
