@@ -55,7 +55,7 @@ pub type Evening {
   pub readonly now: Size = 0,
   pub readonly dark_at: Size,
   next_stroke_at: Size = 0,
-  next_call_at: Size = 0,
+  pub readonly next_call_at: Size = 0,
   wanted_stroke: Compass? = none,
 }
   // Voice goes only on calls that were sent.
@@ -92,6 +92,27 @@ pub type Evening {
       and @waiting?.call == old @waiting?.call
   }
   claim every method except [look] { @dark_at == old @dark_at }
+  // Nothing else stops a waiting call from following the boat and the aim.
+  claim every method except [fix_waiting_call] {
+    @waiting?.fixed is none or @waiting == old @waiting
+  }
+  // Two calls are never less than 0.6 seconds apart. Each sets the earliest time for the next.
+  claim every method {
+    if @calls == old @calls {
+      @next_call_at == old @next_call_at
+    } else {
+      @calls.size == old @calls.size + 1
+        and @now >= old @next_call_at
+        and 10 * (@next_call_at - @now) == 6 * ticks_per_second
+    }
+  }
+  // One press sends one call at most, and nothing else adds to those that are sent or waiting.
+  claim every method { asked_for(self) <= asked_for(old self) + 1 }
+  claim every method except [press, call, call_from] { asked_for(self) <= asked_for(old self) }
+
+spec fn asked_for(game: Evening) -> Int {
+  game.calls.size + if game.waiting is none { 0 } else { 1 }
+}
 
 // Every goat is home or night has fallen, whatever voice is left.
 spec fn is_cut_off(herd: Herd, now: Int, dark_at: Int) -> Bool {
@@ -192,6 +213,18 @@ fn Evening.call_from(edit self, call: Call, from: Stance) {
 
 // Sends the call, or lets it wait if it's only a moment early.
 pub fn Evening.press(edit self, call: Call) {
+  spec before = old self
+  spec early = before.next_call_at - before.now
+  claim if before.ending() is not none
+      or before.voice < call.cost
+      or 10 * early > 4 * ticks_per_second {
+    self == before
+  } else if early > 0 {
+    self == Evening { ..before, waiting: Waiting { call, fixed: none } }
+  } else {
+    @calls == before.calls + [call] and @rays == before.rays + sound.arc(@boat, @aim, call.strength)
+  }
+
   if @ending() is not none { return }
   last_call_at = @next_call_at - breath_ticks
   match @refusal(call) {
@@ -242,14 +275,28 @@ pub fn Evening.look(edit self) {
   if edit @waiting is some(waiting) { waiting.fixed = none }
 }
 
-// All that a tick does to the calls and the goats, short of sending a waiting call. The boat and
-// the aim have no part in it.
+// All that a tick does to the calls and the goats. The boat and the aim have no part in it, except
+// where a waiting call that isn't fixed goes from.
 pub spec fn is_next(before: Evening, after: Evening) -> Bool {
+  flown = before.rays.filter_map(ray => ray.advanced(before.herd.fjord))
+  waiting = if is_cut_off(after.herd, after.now, after.dark_at) { none } else { before.waiting }
   after.now == before.now + 1
-    and after.voice == before.voice
     and after.dark_at == before.dark_at
-    and after.rays == before.rays.filter_map(ray => ray.advanced(before.herd.fjord))
-    and advanced(before.herd, after.rays, after.now) == some(after.herd)
+    and advanced(before.herd, flown, after.now) == some(after.herd)
+    and if waiting is some(due) and after.now == before.next_call_at {
+      from = due.fixed else Stance { boat: after.boat, aim: after.aim }
+      after.waiting is none
+        and after.rays == flown + sound.arc(from.boat, from.aim, due.call.strength)
+        and after.calls == before.calls + [due.call]
+        and after.voice == before.voice - due.call.cost
+        and after.next_call_at == after.now + breath_ticks
+    } else {
+      after.waiting == waiting
+        and after.rays == flown
+        and after.calls == before.calls
+        and after.voice == before.voice
+        and after.next_call_at == before.next_call_at
+    }
 }
 
 // Herd.advance, in a form that a claim can call.
@@ -260,6 +307,15 @@ fn advanced(take herd: Herd, rays: [Ray], now: Size) -> Herd? {
 
 // A waiting call goes last, just as if its key were pressed once the tick was over.
 pub fn Evening.tick(edit self) {
+  claim @herd.goats.size == old @herd.goats.size
+
+  // The tally doesn't change once the evening is over.
+  claim if (old self).ending() is not none { self == old self } else { is_next(old self, self) }
+
+  // No step is ever taken off a trail, and once all is still, it stays so.
+  claim every i, goat in old @herd.goats { goat.trail.is_prefix_of(@herd.goats[i].trail) }
+  claim if (old self).is_still() { @is_still() and @herd.goats == old @herd.goats }
+
   held = @waiting.take()
   @advance()
   waiting = held else return
@@ -277,7 +333,7 @@ fn Evening.advance(edit self) {
 
   claim @voice == old @voice and @herd.goats.size == old @herd.goats.size
 
-  // The tally doesn't change once the evening is over.
+  // Nothing moves once the evening is over.
   claim if (old self).ending() is not none { self == old self }
 
   // Until then, the goats respond to the calls where those now are.
@@ -299,7 +355,7 @@ fn Evening.advance(edit self) {
     @rays == (old @rays).filter_map(ray => ray.advanced(@herd.fjord))
   }
 
-  claim if (old self).ending() is none { is_next(old self, self) }
+  claim if (old self).ending() is none { advanced(old @herd, @rays, @now) == some(@herd) }
 
   // No step is ever taken off a trail, and once all is still, it stays so.
   claim every i, goat in old @herd.goats { goat.trail.is_prefix_of(@herd.goats[i].trail) }

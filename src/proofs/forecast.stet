@@ -13,6 +13,7 @@ pub fn is_borne_out(game: Evening, call: Call?, events: [Event]) -> ProofOnly<Bo
   var real = after_call(game, call)
   for event in events {
     invariant is_on_course(real, shown.course)
+    invariant if real.waiting is some(waiting) { waiting.fixed is not none }
 
     match event {
       :tick => real.tick()
@@ -40,6 +41,8 @@ spec fn is_on_course(real: Evening, course: [Evening]) -> Bool {
 spec fn is_alike(a: Evening, b: Evening) -> Bool {
   a.herd == b.herd
     and a.rays == b.rays
+    and a.waiting == b.waiting
+    and a.next_call_at == b.next_call_at
     and a.voice == b.voice
     and a.now == b.now
     and a.dark_at == b.dark_at
