@@ -42,10 +42,13 @@ A call that was already waiting is shown going along the look's aim. After Enter
 The proofs are about the rules, on any map. They follow each ray of a call, and not the arc that the rays make together.
 
 Calls
-- A call starts at the boat, at its full strength. Each of its rays goes on, tick by tick, until it's off the map or has no strength left, and there are no other rays.
+- A call starts at the boat, or where a look has fixed it, at its full strength. Each of its rays goes on, tick by tick, until it's off the map or has no strength left, and there are no other rays.
 - No ray gets into the rock or cuts through it, however thin the tip: the whole line from where it is to where it is a tick later is in the air.
 - Only a face of rock turns a ray. The echo from one face is the ray's exact mirror image, and in a corner the next face reflects it again. Every reflection takes at least a quarter of its strength.
 - The voice that's left and the cost of the calls that were sent add up to the voice that you began with.
+- Two calls are never less than 0.6 seconds apart, and one press sends one call at most.
+- A press does nothing if it's less than 0.2 seconds after the last call or costs more voice than is left. Otherwise it waits, in place of any other, if it's before 0.6 seconds, and goes at once if it isn't.
+- A waiting call goes at just 0.6 seconds, and is paid for then. It goes from where the boat is and along its aim, unless a look has fixed it. If the evening has ended by then, it isn't sent or paid for.
 
 Goats
 - A goat begins with nothing in mind. At each tick, one that's still out hears every ray that's on its tile. If it steps, it also hears those on its new tile, and on a diagonal those within a third of a tile of the corner. It hears nothing else.
@@ -56,13 +59,13 @@ Goats
 
 The evening
 - It's won just when every goat is in the pen. Otherwise it ends at dark, or once there's no voice left, no call in the air and none in a stray's mind. After that, time stops.
-- Rowing and aiming change nothing about the goats, the calls or the voice.
+- Rowing and aiming change nothing about the goats, the calls in the air or the voice.
 
 Looking
-- A look needs more than five seconds of light, in an evening that hasn't ended. It brings the dark five seconds sooner, and adds one to the count. Opening it changes nothing about the goats, the calls, the voice or the time. Nothing else moves the dark, and an evening begins with its full light and no looks.
+- A look needs more than five seconds of light, in an evening that hasn't ended. It brings the dark five seconds sooner, and adds one to the count. Opening it changes nothing about the goats, the calls in the air, the voice or the time, and a waiting call still waits. Nothing else moves the dark, and an evening begins with its full light and no looks.
 - While a look is open, whatever is pressed, no time passes, no more light or voice is spent, no call is sent, and no goat hears anything or moves.
 - What a look works out runs until all is still or the evening ends, and no further. Each step in it comes with the arrival that led it.
-- It comes true. If you send that call, and then only row, aim and wait, then once all is still or the evening is over, every goat has taken exactly those steps, and any ending that it foresaw is the one that you have. Putting it on the screen is only tested.
+- It comes true. If you send that call, and then only row, aim and wait, then once all is still or the evening is over, every goat has taken exactly those steps, and any ending that it foresaw is the one that you have. That holds with a call waiting too. Putting it on the screen is only tested.
 
 ## What's only tested
 - That no call slips between two rocks that touch only at their tips, or is heard through them.
@@ -70,7 +73,9 @@ Looking
 - A call's aim, spread and speed, and that a shout carries 60 tiles and a murmur 25.
 - That a call's rays are close and slow enough that it can't pass through a goat unheard.
 - That each evening can be won, with half of its voice and daylight.
-- Reading a map, what a call costs, when one may be sent, the length of a stride and of the daylight, and rowing.
+- Reading a map, what a call costs, the length of a stride and of the daylight, and rowing.
+- That Space and `s` each make one press, and that a call keeps waiting through a pause and while the terminal is too small.
+- That a look fixes a waiting call just where it would have gone from anyway, and that Escape leaves it free.
 - A look's trails and words, why it says that a call can't be sent, and that Enter sends the call that's shown and Escape none.
 - The tally's words, the screen, the keys and the pace of play.
 
