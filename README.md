@@ -39,33 +39,35 @@ Each stray's trail is a line of arrows, yellow where a direct call leads the ste
 A call that was already waiting is shown going along the look's aim. After Enter it goes just as it was shown, however you row and aim, unless you replace it or look again. After Escape it follows the boat and the aim as usual.
 
 ## What's proved
-The proofs are about the rules, on any map. They follow each ray of a call, and not the arc that the rays make together.
+The proofs are about the rules, on any map. A call is a fan of rays, and the proofs follow each ray, and not the arc that they make together.
+
+Times are by the game's clock, which moves in ticks of 0.04 seconds. Real time can differ by a tick, so a press that's 0.17 seconds after a call may count as 0.2, and cost voice.
 
 Calls
-- A call starts at the boat, or where a look has fixed it, at its full strength. Each of its rays goes on, tick by tick, until it's off the map or has no strength left, and there are no other rays.
+- A call starts at its full strength, and from the boat, with one exception for a waiting call, below. Each of its rays goes on, tick by tick, until it's off the map or has no strength left, and there are no other rays.
 - No ray gets into the rock or cuts through it, however thin the tip: the whole line from where it is to where it is a tick later is in the air.
 - Only a face of rock turns a ray. The echo from one face is the ray's exact mirror image, and in a corner the next face reflects it again. Every reflection takes at least a quarter of its strength.
 - The voice that's left and the cost of the calls that were sent add up to the voice that you began with.
 - Two calls are never less than 0.6 seconds apart, and one press sends one call at most.
-- A press does nothing if it's less than 0.2 seconds after the last call or costs more voice than is left. Otherwise it waits, in place of any other, if it's before 0.6 seconds, and goes at once if it isn't.
-- A waiting call goes at just 0.6 seconds, and is paid for then. It goes from where the boat is and along its aim, unless a look has fixed it. If the evening has ended by then, it isn't sent or paid for.
+- In play, a press does nothing if it's less than 0.2 seconds after the last call, or costs more voice than is left. Otherwise, before 0.6 seconds its call waits, in place of any that was waiting, and from then on it goes at once.
+- A waiting call goes at just 0.6 seconds, and is paid for then. If the evening has ended by then, it isn't sent or paid for. It goes from where the boat is and along your aim, except that Enter in a look fixes its place and aim.
 
 Goats
 - A goat begins with nothing in mind. At each tick, one that's still out hears every ray that's on its tile. If it steps, it also hears those on its new tile, and on a diagonal those within a third of a tile of the corner. It hears nothing else.
-- It remembers each arrival for three seconds, with its strength, whether it was an echo, and the direction of its ray to within 23 degrees. With none in mind, it stands still.
-- At each stride, it steps toward the strongest arrival that it remembered before the step, or stands if that way is barred. Of two that are equally strong it follows the later, and within a tick the one that it heard first.
-- It's always on a ledge or in the pen, and moves one tile at a time, so it stops at a cliff's edge. It can cut a corner if there's footing on either side, but can't leap between two tips.
+- It remembers each ray that it hears for three seconds: how strong it was, whether it was an echo, and where it came from, to within 23 degrees. With none in mind, it stands still.
+- Each time that a step is due, it steps toward the strongest ray that it remembers by then, or stands if that way is barred. Of two that are equally strong it follows the later, and within a tick the one that it heard first.
+- It's always on a ledge or in the pen, and moves one tile at a time, so it stops at a cliff's edge. It can step diagonally if at least one of the two tiles beside the step is ledge or pen, but can't leap between two ledges that only touch at their tips.
 - A goat that's in the pen stays there and is counted exactly once, and no other goat is counted.
 
 The evening
-- It's won just when every goat is in the pen. Otherwise it ends at dark, or once there's no voice left, no call in the air and none in a stray's mind. After that, time stops.
+- It's won just when every goat is in the pen. Otherwise it ends at dark, or once there's no voice left, no call in the air and none in the mind of a goat that's still out. After that, time stops.
 - Rowing and aiming change nothing about the goats, the calls in the air or the voice.
 
 Looking
-- A look needs more than five seconds of light, in an evening that hasn't ended. It brings the dark five seconds sooner, and adds one to the count. Opening it changes nothing about the goats, the calls in the air, the voice or the time, and a waiting call still waits. Nothing else moves the dark, and an evening begins with its full light and no looks.
+- A look needs more than five seconds of light, in an evening that hasn't ended. It brings the dark five seconds sooner, and adds one to the count. Opening it changes nothing about the goats, the calls in the air, the voice or the time, and a waiting call still waits. Nothing else changes when night falls, and an evening begins with its full light and no looks.
 - While a look is open, whatever is pressed, no time passes, no more light or voice is spent, no call is sent, and no goat hears anything or moves.
-- What a look works out runs until all is still or the evening ends, and no further. Each step in it comes with the arrival that led it.
-- It comes true. If you send that call, and then only row, aim and wait, then once all is still or the evening is over, every goat has taken exactly those steps, and any ending that it foresaw is the one that you have. That holds with a call waiting too. Putting it on the screen is only tested.
+- A look plays ahead until all is still or the evening ends, and no further. It records each goat's steps, and the ray that led each one.
+- A look comes true if you leave it by Enter, and then only row, aim and wait. Once all is still or the evening is over, every goat has taken exactly those steps, and any ending that it foresaw is the one that you have. That holds with a call waiting too, but not after Escape, when rowing or aiming can change that call. It's only tested that the look and Enter use the call that you chose, and that the screen shows those steps.
 
 ## What's only tested
 - That no call slips between two rocks that touch only at their tips, or is heard through them.
