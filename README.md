@@ -64,7 +64,7 @@ The evening
 - Rowing and aiming change nothing about the goats, the calls in the air or the voice.
 
 Looking
-- A look needs more than five seconds of light, in an evening that hasn't ended. It brings the dark five seconds sooner, and adds one to the count. Opening it changes nothing about the goats, the calls in the air, the voice or the time, and a waiting call still waits. Nothing else changes when night falls, and an evening begins with its full light and no looks.
+- A look needs more than five seconds of light, in an evening that hasn't ended. It brings the dark five seconds sooner, and adds one to the count. Opening it changes nothing about the goats, the calls in the air, the voice or the time, and a waiting call still waits. Nothing else makes the dark come sooner or later, and an evening begins with its full light and no looks.
 - While a look is open, whatever is pressed, no time passes, no more light or voice is spent, no call is sent, and no goat hears anything or moves.
 - A look plays ahead until all is still or the evening ends, and no further. It records each goat's steps, and the ray that led each one.
 - A look comes true if you leave it by Enter, and then only row, aim and wait. Once all is still or the evening is over, every goat has taken exactly those steps, and any ending that it foresaw is the one that you have. That holds with a call waiting too, but not after Escape, when rowing or aiming can change that call. It's only tested that the look and Enter use the call that you chose, and that the screen shows those steps.
