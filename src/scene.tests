@@ -1,3 +1,4 @@
+import colors { ColorSupport }
 import ./evening { Level }
 import ./forecast { Forecast }
 
@@ -226,4 +227,49 @@ test "trails change only their own tiles, and never a goat, a label or the boat"
     is_taken = before.char_list().first() is some('🐐' | '🚣' | 'A'..='E' | '2'..='5')
     expect (after == before) == (is_taken or not trodden.has(tile))
   }
+}
+
+// The frame as a terminal with this palette shows it, with each color rounded to one that it has.
+fn on_terminal(frame: Frame, palette: ColorSupport) -> Frame {
+  var display = tui.Display.new(tui.Modes { palette }), terminal = tui.Pane.new(80, 20, 0)
+  _ = terminal.push(display.draw(frame).bytes)
+  terminal.frame(0)
+}
+
+// The marks that have the color of their background. Grass, waves and crags may, and so may a solid
+// block of rock, which has no background showing.
+fn hidden_marks(frame: Frame) -> List<Char> {
+  frame.runs()
+    .flatten()
+    .filter(run => run.style.color == run.style.background)
+    .flat_map(run => run.text.char_list())
+    .filter(mark => mark is not ' ' | '"' | ',' | '~' | '/' | '\\' | '█')
+}
+
+fn in_16_colors(game: Evening) -> Frame { on_terminal(picture(game), :ansi16) }
+
+test "with 16 colors, the aim's sides show, over land and over water" {
+  (level, turns, dots) = each((0, 0, 18), (3, 6, 33))
+  var game = Evening.new(levels.all[level])
+  for _ in 0..turns { game.turn(:right) }
+  frame = in_16_colors(game)
+  expect frame.text().count("·") == dots and hidden_marks(frame) == []
+}
+
+test "with 16 colors, a shout and its echoes show until the last has gone" {
+  var game = after_shout(0, 0)
+  while not game.rays.is_empty() {
+    expect hidden_marks(in_16_colors(game)).filter(is_braille) == []
+    game.tick()
+  }
+
+  expect 3 * ticks_per_second < game.now < 4 * ticks_per_second
+}
+
+test "with 16 colors, the fence shows at dusk" {
+  seconds_left = each(89, 7)
+  var game = Evening.new(levels.all[0])
+  while game.light() > seconds_left * ticks_per_second { game.tick() }
+  frame = in_16_colors(game)
+  expect frame.text().contains("┼") and not hidden_marks(frame).has('┼')
 }
