@@ -273,3 +273,91 @@ test "with 16 colors, the fence shows at dusk" {
   frame = in_16_colors(game)
   expect frame.text().contains("┼") and not hidden_marks(frame).has('┼')
 }
+
+const palettes: List<ColorSupport> = [:ansi16, :ansi256, :true_color]
+
+// A look takes five seconds of light, so it's a quick way to any part of the evening.
+test "on any terminal, map and hour, all that's drawn differs from its background" (
+  level: u8,
+  looks: u8,
+  strokes: [Compass; 4],
+  calls: [(u8, Call, u8); 2],
+) {
+  var game = Evening.new(levels.all[level % levels.all.size])
+  for _ in 0..looks % 60 { game.look() }
+  for way in strokes {
+    game.row(way)
+    for _ in 0..3 { game.tick() }
+  }
+
+  for (turns, call, ticks) in calls {
+    for _ in 0..turns % 24 { game.turn(:right) }
+    game.call(call)
+    for _ in 0..ticks % 100 { game.tick() }
+  }
+
+  for palette in palettes {
+    expect hidden_marks(on_terminal(picture(game), palette)) == []
+    expect hidden_marks(on_terminal(look_picture(game, :shout), palette)) == []
+  }
+}
+
+// An evening on this map at each step of the dusk, from full light to nightfall.
+fn every_dusk(map: Str) -> List<Evening> {
+  var game = evening_on(map), evenings: List<Evening> = [game]
+  while game.ending() is none {
+    for _ in 0..game.full_light / 20 { game.tick() }
+    evenings.push(game)
+  }
+
+  evenings
+}
+
+// Each kind of ground that a call can cross is on the top row.
+const grounds = "~.=:\n@A~~"
+
+test "on any terminal and ground, the scenery, a trail and a label show until nightfall" {
+  palette = each(palettes)
+  for game in every_dusk(grounds + "\n#◤◥#\n###:\n##◣.") {
+    expect hidden_marks(on_terminal(picture(game), palette)) == []
+
+    // A label can be on the rock, or anywhere else.
+    var frame = Frame.new((80, 20))
+    for tile in map_tiles().filter(tile => game.herd.fjord.at(tile) is not :beyond) {
+      for ink in [direct_color, echo_color, white] { frame.append("A", style_on(game, tile, ink)) }
+    }
+
+    expect hidden_marks(on_terminal(frame, palette)) == []
+  }
+}
+
+// The colors that a terminal gives to dots of this ink, on each ground, at each hour and at each
+// glow.
+fn dot_styles(ink: Rgb, palette: ColorSupport) -> List<Style> {
+  var styles = List<Style>()
+  for game in every_dusk(grounds) {
+    for glow in 50..=100 {
+      var frame = Frame.new((8, 1))
+      for x in 0..4 {
+        draw_in_air(edit frame, game, faces.center_of(Tile { x, y: 0 }), "•", ink, glow)
+      }
+
+      var terminal = tui.Pane.new(8, 1, 0)
+      _ = terminal.push(tui.format_runs(frame.runs()[0], palette).bytes)
+      styles.extend(terminal.row(0).filter(run => run.text.contains("•")).map(run => run.style))
+    }
+  }
+
+  styles
+}
+
+test "on any terminal, however faint a dot is, it shows, and no echo has a direct call's color" {
+  palette = each(palettes)
+  (direct, echo) = (dot_styles(direct_color, palette), dot_styles(echo_color, palette))
+  styles = direct + echo + dot_styles(white, palette)
+  expect styles.size == 3 * 21 * 51 * 4
+  expect styles.first_where(style => style.color == style.background) == none
+
+  direct_colors = Set.of(direct.map(style => style.color))
+  expect echo.first_where(style => direct_colors.has(style.color)) == none
+}
