@@ -16,6 +16,7 @@
 10. Looking costs five seconds of light and nothing else. Whatever I try in a look, no voice is spent, and no goat hears it or moves, until I send it.
 11. One press sends one call at most.
 12. Two calls are never less than 0.6 seconds apart.
+13. The aim, the calls, the trails, the labels and the pen are never drawn in the color of what's behind them, with 16 colors or more. A direct call and an echo differ in color.
 
 ## Other rules that a player would notice
 - Calls are aimed. A call spreads 15 degrees to each side of its aim, and each key turns the aim by 15 degrees.
@@ -27,6 +28,7 @@
 - A standing goat hears what's on its tile. One that steps also hears, at that moment, what's on the tile that it takes, and on a diagonal what's within a third of a tile of the corner that it crosses. What it meets during a step steers only its later steps.
 - A goat takes a step every 0.6 seconds, in one of eight directions. If that step is barred, it stands, and doesn't slide along the edge.
 - A goat can cut a corner, but won't leap between two ledges that only touch at their tips.
+- With 256 colors, the aim's sides and a weak call are less faint than in full color. With 16 they aren't faint at all, and the dusk doesn't dim the fence. Grass, waves and crags may fade from sight.
 - Goats can share a tile. Their label then shows how many there are, and the way that one of them wants to go.
 - A goat's label is above it, or on the nearest free tile if the boat or another goat is there.
 - The pen can be entered from any side.

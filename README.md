@@ -4,7 +4,7 @@ A game for the terminal. Row along a fjord and time your calls, so that the goat
     stet build
     tmp/main
 
-It needs a UTF-8 terminal of at least 80 by 24, whose font has 🐐 and 🚣.
+It needs a UTF-8 terminal of at least 80 by 24, whose font has 🐐 and 🚣. Sixteen colors are enough.
 
 | Key | What it does |
 |-|-|
@@ -79,6 +79,7 @@ Looking
 - That Space and `s` each make one press, and that a call keeps waiting through a pause and while the terminal is too small.
 - That a look fixes a waiting call just where it would have gone from anyway, and that Escape leaves it free.
 - A look's trails and words, why it says that a call can't be sent, and that Enter sends the call that's shown and Escape none.
+- That with 16 colors, 256 or more, the aim, the calls, the trails, the labels and the fence differ in color from their background until nightfall, and a direct call from an echo.
 - The tally's words, the screen, the keys and the pace of play.
 
 ## What's checked at run time

@@ -1,5 +1,6 @@
 // Draws an evening on the map: the scenery, and then the aim, the calls, a look's trails, the goats
 // and the boat.
+import colors { ColorSupport }
 import extra/tui { Frame, Style }
 import ./evening { Call, Evening, ticks_per_second }
 import ./faces { Vector, tile_size }
@@ -34,19 +35,24 @@ pub fn lure_color(arrival: Arrival) -> Rgb {
   if arrival.is_echo { echo_color } else { direct_color }
 }
 
-pub fn draw(edit frame: Frame, game: Evening, walks: [Walk] = []) {
+pub fn draw(edit frame: Frame, game: Evening, palette: ColorSupport, walks: [Walk] = []) {
   for y in 0..map_height {
     for x in 0..map_width {
-      patch = patch_at(game, Tile { x, y })
+      tile = Tile { x, y }
+      patch = patch_at(game, tile)
+
+      // With 16 colors, a fence that's dimmed by the dusk would be rounded to its ground's color.
+      stays_lit = palette is :ansi16 and game.herd.fjord.at(tile) is :pen
+      ink = if stays_lit { scenery.fence } else { patch.ink }
       frame.put(2 * x, y, patch.marks, Style {
-        color: patch.ink.color(),
+        color: ink.color(),
         background: patch.paper.color(),
       })
     }
   }
 
-  if game.ending() is none { draw_aim(edit frame, game) }
-  draw_calls(edit frame, game)
+  if game.ending() is none { draw_aim(edit frame, game, palette) }
+  draw_calls(edit frame, game, palette)
   draw_trails(edit frame, game, walks)
   draw_goats(edit frame, game)
   draw_on_tile(edit frame, game, game.boat, "🚣", white)
@@ -68,10 +74,19 @@ fn draw_on_tile(edit frame: Frame, game: Evening, tile: Tile, marks: Str, ink: R
 
 fn cell_of(point: Vector) -> (Int, Int) { (point.x.floor_div(tile_size / 2), point.tile().y) }
 
+// A terminal rounds each color to one that it has. A dot that's any fainter than this could take
+// the color of its background, or an echo that of a direct call.
+table faintest_glow(palette: ColorSupport) -> Percent {
+  :true_color => 50
+  :ansi256    => 60
+  else        => 100
+}
+
 // Draws in the cell that has this point, unless that would nick the outline of the rock.
 fn draw_in_air(
   edit frame: Frame,
   game: Evening,
+  palette: ColorSupport,
   point: Vector,
   mark: Str,
   ink: Rgb,
@@ -81,24 +96,24 @@ fn draw_in_air(
   paper = patch_at(game, point.tile()).paper
   (column, row) = cell_of(point)
   frame.put(column, row, mark, Style {
-    color: paper.mixed(ink, glow).color(),
+    color: paper.mixed(ink, max(glow, faintest_glow(palette))).color(),
     background: paper.color(),
   })
 }
 
 // Dots show where the middle of a shout would go, as far as the end of its first echo. Fainter ones
 // show its sides, so that the player can tell which goats would hear it directly.
-fn draw_aim(edit frame: Frame, game: Evening) {
+fn draw_aim(edit frame: Frame, game: Evening, palette: ColorSupport) {
   rays = sound.arc(game.boat, game.aim, Call.shout.strength)
   for side in [rays[0], rays[rays.size - 1]] {
     for ray in aim_dots(game, side, 0) {
-      draw_in_air(edit frame, game, ray.position, "·", white, 55)
+      draw_in_air(edit frame, game, palette, ray.position, "·", white, 55)
     }
   }
 
   // Where an echo comes back the same way, the direct call is drawn over it.
   for ray in reverse aim_dots(game, rays[rays.size / 2], 1) {
-    draw_in_air(edit frame, game, ray.position, "•", ray_color(ray), 80)
+    draw_in_air(edit frame, game, palette, ray.position, "•", ray_color(ray), 80)
   }
 }
 
@@ -119,7 +134,7 @@ fn ray_color(ray: Ray) -> Rgb {
 }
 
 // Each ray is a braille dot. A cell has only one color, so its strongest ray chooses that.
-fn draw_calls(edit frame: Frame, game: Evening) {
+fn draw_calls(edit frame: Frame, game: Evening, palette: ColorSupport) {
   var cells = Map<(Int, Int), (u32, Ray)>()
   for ray in game.rays {
     edit cell = cells.get_or_insert(cell_of(ray.position), (blank_braille, ray))
@@ -133,6 +148,7 @@ fn draw_calls(edit frame: Frame, game: Evening) {
     draw_in_air(
       edit frame,
       game,
+      palette,
       ray.position,
       "{dots}",
       ray_color(ray),

@@ -2,9 +2,9 @@ import colors { ColorSupport }
 import ./evening { Level }
 import ./forecast { Forecast }
 
-fn picture(game: Evening) -> Frame {
+fn picture(game: Evening, palette: ColorSupport = :true_color) -> Frame {
   var frame = Frame.new((80, 20))
-  draw(edit frame, game)
+  draw(edit frame, game, palette)
   frame
 }
 
@@ -141,9 +141,9 @@ test "the light that a look costs darkens the land, as if the time had passed" {
   expect patch_at(looked, ledge) != patch_at(evening_on("A\n@"), ledge)
 }
 
-fn look_picture(game: Evening, call: Call?) -> Frame {
+fn look_picture(game: Evening, call: Call?, palette: ColorSupport = :true_color) -> Frame {
   var frame = Frame.new((80, 20))
-  draw(edit frame, game, Forecast(game, call).walks)
+  draw(edit frame, game, palette, Forecast(game, call).walks)
   frame
 }
 
@@ -246,7 +246,7 @@ fn hidden_marks(frame: Frame) -> List<Char> {
     .filter(mark => mark is not ' ' | '"' | ',' | '~' | '/' | '\\' | '█')
 }
 
-fn in_16_colors(game: Evening) -> Frame { on_terminal(picture(game), :ansi16) }
+fn in_16_colors(game: Evening) -> Frame { on_terminal(picture(game, :ansi16), :ansi16) }
 
 test "with 16 colors, the aim's sides show, over land and over water" {
   (level, turns, dots) = each((0, 0, 18), (3, 6, 33))
@@ -297,8 +297,8 @@ test "on any terminal, map and hour, all that's drawn differs from its backgroun
   }
 
   for palette in palettes {
-    expect hidden_marks(on_terminal(picture(game), palette)) == []
-    expect hidden_marks(on_terminal(look_picture(game, :shout), palette)) == []
+    expect hidden_marks(on_terminal(picture(game, palette), palette)) == []
+    expect hidden_marks(on_terminal(look_picture(game, :shout, palette), palette)) == []
   }
 }
 
@@ -313,33 +313,32 @@ fn every_dusk(map: Str) -> List<Evening> {
   evenings
 }
 
-// Each kind of ground that a call can cross is on the top row.
-const grounds = "~.=:\n@A~~"
-
-test "on any terminal and ground, the scenery, a trail and a label show until nightfall" {
+test "on any terminal and map, the scenery, a trail and a label show until nightfall" {
   palette = each(palettes)
-  for game in every_dusk(grounds + "\n#◤◥#\n###:\n##◣.") {
-    expect hidden_marks(on_terminal(picture(game), palette)) == []
+  for game in every_dusk(levels.all[each(0..levels.all.size)].map) {
+    expect hidden_marks(on_terminal(picture(game, palette), palette)) == []
 
-    // A label can be on the rock, or anywhere else.
-    var frame = Frame.new((80, 20))
-    for tile in map_tiles().filter(tile => game.herd.fjord.at(tile) is not :beyond) {
-      for ink in [direct_color, echo_color, white] { frame.append("A", style_on(game, tile, ink)) }
+    // A label can be on any tile, even the rock.
+    for ink in [direct_color, echo_color, white] {
+      var frame = Frame.new((80, 20))
+      for tile in map_tiles() { draw_on_tile(edit frame, game, tile, "A↑", ink) }
+      expect hidden_marks(on_terminal(frame, palette)) == []
     }
-
-    expect hidden_marks(on_terminal(frame, palette)) == []
   }
 }
+
+// Each kind of ground that a call can cross is on the top row.
+const grounds = "~.=:\n@A~~"
 
 // The colors that a terminal gives to dots of this ink, on each ground, at each hour and at each
 // glow.
 fn dot_styles(ink: Rgb, palette: ColorSupport) -> List<Style> {
   var styles = List<Style>()
   for game in every_dusk(grounds) {
-    for glow in 50..=100 {
+    for glow in 0..=100 {
       var frame = Frame.new((8, 1))
       for x in 0..4 {
-        draw_in_air(edit frame, game, faces.center_of(Tile { x, y: 0 }), "•", ink, glow)
+        draw_in_air(edit frame, game, palette, faces.center_of(Tile { x, y: 0 }), "•", ink, glow)
       }
 
       var terminal = tui.Pane.new(8, 1, 0)
@@ -355,7 +354,7 @@ test "on any terminal, however faint a dot is, it shows, and no echo has a direc
   palette = each(palettes)
   (direct, echo) = (dot_styles(direct_color, palette), dot_styles(echo_color, palette))
   styles = direct + echo + dot_styles(white, palette)
-  expect styles.size == 3 * 21 * 51 * 4
+  expect styles.size == 3 * 21 * 101 * 4
   expect styles.first_where(style => style.color == style.background) == none
 
   direct_colors = Set.of(direct.map(style => style.color))

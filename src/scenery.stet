@@ -21,6 +21,7 @@ fn mix(from: Int, to: Int, share: Percent) -> u8 { u8((from * (100 - share) + to
 const night = Rgb(10, 14, 44)
 const stone = Rgb(168, 158, 150)
 const cliff = Rgb(150, 100, 40)
+pub const fence = Rgb(240, 205, 130)
 
 // Two cells of marks, in `ink` on `paper`.
 pub data Patch { marks: Text, ink: Rgb, paper: Rgb }
@@ -44,7 +45,7 @@ fn sunlit_patch(fjord: Fjord, tile: Tile, swell: Int) -> Patch {
   match terrain {
     :water => Patch { marks: waves(tile, swell), ink: Rgb(80, 140, 190), paper }
     :ledge => Patch { marks: grass(tile), ink: Rgb(120, 165, 90), paper }
-    :pen => Patch { marks: "┼┼", ink: Rgb(240, 205, 130), paper }
+    :pen => Patch { marks: "┼┼", ink: fence, paper }
     :ravine => Patch { marks: "░░", ink: cliff, paper }
     :rock if is_buried(fjord, tile) => Patch { marks: crags(tile), ink: stone, paper }
     :rock => Patch { marks: "██", ink: stone, paper }

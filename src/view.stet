@@ -1,4 +1,5 @@
 // What the screen shows, and what each key does.
+import colors { ColorSupport }
 import extra/term_ui as ui
 import extra/tui { Key, Run, Style }
 import ./app { App }
@@ -33,7 +34,7 @@ const rowing_keys: List<(Key, Compass)> = [
 ]
 
 // This runs again after every key or timer, so it changes the state only inside a handler.
-pub fn show(edit app: App) {
+pub fn show(edit app: App, palette: ColorSupport) {
   // Whatever happens in a look, no time passes, no more light goes and no goat hears or moves.
   // While it stays open, no voice is spent and no call is sent.
   claim if old app.stage is :looking(_) {
@@ -54,16 +55,20 @@ pub fn show(edit app: App) {
       )
     } else {
       margin = ((columns - screen_columns) / 2, (rows - screen_rows) / 2)
-      ui.column(padding: margin, () => screen(edit app))
+      ui.column(padding: margin, () => screen(edit app, palette))
     }
   })
 
   if ui.is_pressed(:char('q')) { ui.quit() }
 }
 
-fn screen(edit app: App) {
+fn screen(edit app: App, palette: ColorSupport) {
   status_line(app)
-  if app.stage is :looking(call) { show_look(app.game, call) } else { show_evening(app) }
+  if app.stage is :looking(call) {
+    show_look(app.game, call, palette)
+  } else {
+    show_evening(app, palette)
+  }
 
   match app.stage {
     :choosing => menu_dialog(edit app)
@@ -79,8 +84,11 @@ fn screen(edit app: App) {
   }
 }
 
-fn show_evening(app: App) {
-  ui.canvas(height: :fixed(levels.map_height), (edit frame) => scene.draw(edit frame, app.game))
+fn show_evening(app: App, palette: ColorSupport) {
+  ui.canvas(
+    height: :fixed(levels.map_height),
+    (edit frame) => scene.draw(edit frame, app.game, palette),
+  )
   ui.styled_text(app.game.herd.goats.map(goat => goat_status(app.game, goat)), wraps: false)
   if app.game.waiting is some(waiting) {
     ui.label("Drawing breath to {waiting.call.name}", style: Style { bold: true })
@@ -90,10 +98,10 @@ fn show_evening(app: App) {
 }
 
 // The forecast is worked out afresh each time, so it can't be out of date.
-fn show_look(game: Evening, call: Call?) {
+fn show_look(game: Evening, call: Call?, palette: ColorSupport) {
   foreseen = Forecast(game, call)
   ui.canvas(height: :fixed(levels.map_height), (edit frame) => {
-    scene.draw(edit frame, game, foreseen.walks)
+    scene.draw(edit frame, game, palette, foreseen.walks)
   })
 
   ui.styled_text(foreseen.walks.map(walk => walk_status(game.herd.fjord, walk)), wraps: false)

@@ -23,7 +23,10 @@ fn Player.new() -> Player {
 }
 
 fn Player.screen(edit self) -> Text {
-  frame = @session.render((edit provider) => with ui.View = edit provider { show(edit @app) })
+  frame = @session.render((edit provider) => with ui.View = edit provider {
+    show(edit @app, :true_color)
+  })
+
   frame.text()
 }
 
