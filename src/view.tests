@@ -593,3 +593,48 @@ test "after Escape, or a new press, a waiting call follows the boat as if there 
   player.press(right)
   expect player.finishes() == [(23, 5), (11, 8), (26, 9)]
 }
+
+// This one shouted at the very start, asked for another call at 0.4 seconds, and is now at 0.48.
+fn Player.out_of_breath(second_call: Str = " ") -> Player {
+  var player = Player.new()
+  player.press(" ", 10)
+  player.press(second_call, 2)
+  player
+}
+
+fn Player.is_asked_to_quit(edit self) -> Bool { @screen().contains("Quit the game?") }
+
+test "q stops time and asks, other keys do nothing, and n goes on with the call still waiting" {
+  var player = Player.out_of_breath()
+  player.press("q")
+  asking = player.screen()
+  expect asking.contains("Quit the game?") and asking.contains("y quit  n esc go back")
+  expect asking.contains(" 27  Light ■■■■■■■■■■■■ 2:30") and not asking.contains("…")
+
+  player.press("qqa ", 250)
+  expect player.screen() == asking and not player.session.has_quit()
+  player.press("n", 2)
+  expect not player.is_asked_to_quit() and player.app.game.aim == 0 and player.app.game.voice == 27
+  player.press("", 1)
+  expect player.app.game.voice == 24
+}
+
+test "y answers the question by quitting, in play and in a look" {
+  var player = Player.out_of_breath()
+  player.press(each("q", "lq"))
+  expect not player.session.has_quit()
+  player.press("y")
+  expect player.session.has_quit()
+}
+
+test "a q that's taken back leaves a look open, and costs no second look" {
+  var player = Player.new()
+  player.press("lsq")
+  expect player.is_asked_to_quit()
+  player.press(each(escape, "n"))
+  expect player.look_lines()[1] == "Murmur" and not player.is_asked_to_quit()
+  expect player.screen().contains(" 30  Light ■■■■■■■■■■■■ 2:25")
+  player.press(escape)
+  player.wait_for_dark()
+  expect player.screen().contains("Looks: 1")
+}
