@@ -638,3 +638,43 @@ test "a q that's taken back leaves a look open, and costs no second look" {
   player.wait_for_dark()
   expect player.screen().contains("Looks: 1")
 }
+
+// Each key that sends one byte, apart from Ctrl-C, and the arrows.
+fn all_keys() -> List<Text> {
+  bytes = List.filled_by(128, byte => u8(byte)).filter(byte => byte != 3)
+  bytes.map(byte => "{Char(byte)}") + [up, down, left, right]
+}
+
+// A key for play or a look, and the ticks that pass after it.
+type Move = (u8, u8)
+
+// These keep the player in play or in a look, since they're too few to end the evening.
+fn Player.make(edit self, moves: [Move]) {
+  keys = [up, left, "a", "d", " ", " ", "s", "l", "l", "n", "\r", escape]
+  for (key, ticks) in moves.first_items(8) { @press(keys[key % keys.size], ticks % 8) }
+}
+
+test "no single key but Ctrl-C ends the program during play or a look" {
+  var player = Player.out_of_breath()
+  player.press(each("", "l", "qn", "lqn"))
+  player.press(each(all_keys()))
+  expect not player.session.has_quit()
+}
+
+test "whatever led up to a q, and whatever else is pressed, taking it back costs nothing" (
+  moves: List<Move>,
+  others: List<u8>,
+  is_by_escape: Bool,
+) {
+  var player = Player.new()
+  player.make(moves)
+  screen = player.screen()
+  app = player.app
+  player.press("q")
+  expect player.is_asked_to_quit()
+
+  keys = all_keys().filter(key => key is not "y" | "n" and key != escape)
+  for other in others.first_items(8) { player.press(keys[other % keys.size], 2) }
+  player.press(if is_by_escape { escape } else { "n" })
+  expect player.app == app and player.screen() == screen and not player.session.has_quit()
+}
