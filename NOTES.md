@@ -17,6 +17,7 @@
 11. One press sends one call at most.
 12. Two calls are never less than 0.6 seconds apart.
 13. The aim, the calls, the trails, the labels and the pen are never drawn in the color of what's behind them, with 16 colors or more. A direct call and an echo differ in color.
+14. No single key but Ctrl-C ends the program while I'm playing or looking, and taking back a `q` costs nothing.
 
 ## Other rules that a player would notice
 - Calls are aimed. A call spreads 15 degrees to each side of its aim, and each key turns the aim by 15 degrees.
@@ -35,9 +36,10 @@
 - A press less than 0.2 seconds after the last call, or one that costs more voice than is left, does nothing, and leaves a waiting call as it is.
 - In play, a press from 0.2 seconds after the last call, but before 0.6, makes a call wait, in place of any that was waiting. At 0.6 seconds it goes as if the key were pressed then, after any stroke at that moment. Only then is it paid for, and only then does it count as the last call.
 - While a call waits, `Drawing breath to shout` or `Drawing breath to murmur` takes the place of the hint. A look has its own line there, which doesn't mention it.
-- A call keeps waiting through a pause or a look, and while the terminal is too small. If the evening ends before it's due, or just as it is, it's dropped, unpaid and uncounted, and the hint is back.
+- A call keeps waiting through a pause, a look or `Quit the game?`, and while the terminal is too small. If the evening ends before it's due, or just as it is, it's dropped, unpaid and uncounted, and the hint is back.
 - When the voice runs out, the evening goes on until the last echo has died and the goats have forgotten it.
-- Time stops during a pause or a look, and while the terminal is too small. A look stays open then, and costs no more.
+- Time stops during a pause, a look or `Quit the game?`, and while the terminal is too small. A look stays open then, and costs no more.
+- `Quit the game?` takes only `y`, `n` and Escape, and not another `q`. If the terminal gets too small, the question waits behind that notice, where `q` quits at once.
 - A look can be taken only during play, with more than five seconds of light left. The gauge, the clock and the dusk on the map show its cost at once.
 - A look opens showing a shout. The arrows and p do nothing in it, and the aim stays turned afterward. A stroke that was asked for before the look is still taken after it.
 - A look counts a waiting call, the calls in the air and what the goats remember. It runs until no call is waiting or in the air and no stray remembers one, or until the evening would end, so it doesn't show a nightfall that comes after all is still.

@@ -14,14 +14,16 @@ It needs a UTF-8 terminal of at least 80 by 24, whose font has 🐐 and 🚣. Si
 | s | Murmur, which costs 1 and soon dies away |
 | l | Look before you call, which costs five seconds of light |
 | p | Pause. From there, r starts the evening again and m opens the menu |
-| q | Quit |
+| q | Quit. It stops time and asks first: `y` quits, and `n` or Escape goes back at no cost |
+
+At the menu, the pause, the tally and the notice that the terminal is too small, `q` quits at once. So does Ctrl-C, anywhere.
 
 A call spreads as a yellow arc, and its echoes are pink. A goat walks toward the strongest one that has reached it in the last three seconds. A direct call drowns its own echo until the goat forgets the call, so to lead a goat away from you, aim past it at the rock. The evening ends with a tally when every goat is home, night falls or your voice is gone.
 
 ## Drawing breath
 Calls are at least 0.6 seconds apart. If you press Space or `s` a moment early, the call waits, and `Drawing breath to shout` or `Drawing breath to murmur` takes the place of the hint. When the 0.6 seconds are up, it goes by itself, from where the boat is then and along the aim that you have then, and only then costs its voice. So you can call one goat, ask for the next call and swing your aim.
 
-A press within 0.2 seconds of the last call is ignored, so a double tap costs nothing. Only one call waits, and a later press takes its place if you have the voice for it. It keeps waiting through a pause or a look, and is dropped at no cost if the evening ends first.
+A press within 0.2 seconds of the last call is ignored, so a double tap costs nothing. Only one call waits, and a later press takes its place if you have the voice for it. It keeps waiting through a pause, a look or the question that `q` asks, and is dropped at no cost if the evening ends first.
 
 ## Looking
 With more than five seconds of light left, `l` stops time and shows what would follow if you sent one call now and no other. It counts a waiting call, the calls in the air and what the goats remember, and runs until all is still or the evening would end. Night comes five seconds sooner, however many calls you try, and the tally counts your looks.
@@ -32,7 +34,7 @@ With more than five seconds of light left, `l` stops time and shows what would f
 | a, d | Turn your aim, which stays turned |
 | Enter | Send what's shown, and go on |
 | Escape | Go on without a call |
-| q | Quit |
+| q | Quit, after asking |
 
 Each stray's trail is a line of arrows, yellow where a direct call leads the step and pink where an echo does. It ends in the goat's initial, in lower case, or in a count if several would finish there. Below the map, each goat is said to be `home`, to reach the pen (`→ pen`), to stay or to take so many steps. The next line names the call, and any ending that would follow. If it says `not enough voice` or `too soon`, you're seeing what follows without that call, and Enter doesn't send it.
 

@@ -8,13 +8,24 @@ import ./levels
 pub type Stage = choosing | playing | paused | looking(Call?)
 
 // While the player is choosing, `game` is the selected evening, which hasn't begun.
-pub data App { stage: Stage, level_index: Size, game: Evening }
+pub data App {
+  stage: Stage,
+  level_index: Size,
+  game: Evening,
+  // The question is asked over play or a look, which waits as it was.
+  is_asking_to_quit: Bool = false,
+}
 
 pub fn App.new() -> App {
   App { stage: :choosing, level_index: 0, game: Evening.new(levels.all[0]) }
 }
 
 pub fn App.level(self) -> Level { levels.all[@level_index] }
+
+// Whether the player is playing or looking, and so has an evening to lose.
+pub fn App.is_under_way(self) -> Bool {
+  @stage is :looking(_) or (@stage is :playing and @game.ending() is none)
+}
 
 pub fn App.choose(edit self, level_index: Size) {
   self = App { stage: :choosing, level_index, game: Evening.new(levels.all[level_index]) }

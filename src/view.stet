@@ -53,13 +53,12 @@ pub fn show(edit app: App, palette: ColorSupport) {
       ui.text(
         "The fjord needs a terminal of {screen_columns} by {screen_rows}, and this one is {columns} by {rows}. Make it larger, or press q to quit."
       )
+      if ui.is_pressed(:char('q')) { ui.quit() }
     } else {
       margin = ((columns - screen_columns) / 2, (rows - screen_rows) / 2)
       ui.column(padding: margin, () => screen(edit app, palette))
     }
   })
-
-  if ui.is_pressed(:char('q')) { ui.quit() }
 }
 
 fn screen(edit app: App, palette: ColorSupport) {
@@ -68,6 +67,12 @@ fn screen(edit app: App, palette: ColorSupport) {
     show_look(app.game, call, palette)
   } else {
     show_evening(app, palette)
+  }
+
+  if app.is_asking_to_quit { return quit_dialog(edit app) }
+  if app.is_under_way() and ui.is_pressed(:char('q')) {
+    app.is_asking_to_quit = true
+    return
   }
 
   match app.stage {
@@ -133,6 +138,16 @@ fn pause_controls(edit app: App) {
   if ui.is_pressed(:char('p')) { app.stage = :playing }
   if ui.is_pressed(:char('r')) { app.start() }
   if ui.is_pressed(:char('m')) { app.choose(app.level_index) }
+  if ui.is_pressed(:char('q')) { ui.quit() }
+}
+
+// The evening's timer isn't running here.
+fn quit_dialog(edit app: App) {
+  ui.dialog("quit", "Quit the game?", width: :fixed(30), () => {
+    ui.column(padding: (2, 1), () => key_line([("y", "quit"), ("n esc", "go back")]))
+    if ui.is_pressed(:char('y')) { ui.quit() }
+    if ui.is_pressed(:char('n')) or ui.is_pressed(:escape) { app.is_asking_to_quit = false }
+  })
 }
 
 // This appears by itself, so it ignores the keys for rowing and calling, which may still be held.

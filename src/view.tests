@@ -82,10 +82,15 @@ test "the evening waits while the terminal is too small" {
   expect player.app.game.now == 10
 }
 
-test "a screen of any size can be drawn, and q quits it" (columns: u8, rows: u8) {
+test "a screen of any size can be drawn, and q quits it, at once if it's too small" (
+  columns: u8,
+  rows: u8,
+) {
   var player = Player.new()
   player.session.resize((Int(columns), Int(rows)))
   player.press("q")
+  expect player.session.has_quit() == (columns < 80 or rows < 24)
+  player.press("y")
   expect player.session.has_quit()
 }
 
@@ -305,7 +310,7 @@ test "a late look brings the night sooner, and the next evening has its full lig
   expect player.screen().contains("Looks: 0")
 }
 
-test "a look stays open while the terminal is too small, and q quits it" {
+test "a look stays open while the terminal is too small, and q and y quit it" {
   var player = Player.new()
   player.press("ls")
   before = player.app
@@ -315,7 +320,7 @@ test "a look stays open while the terminal is too small, and q quits it" {
   player.session.resize((80, 24))
   player.press("", 10)
   expect player.app == before and not player.session.has_quit()
-  player.press("q")
+  player.press("qy")
   expect player.session.has_quit()
 }
 
@@ -677,4 +682,17 @@ test "whatever led up to a q, and whatever else is pressed, taking it back costs
   for other in others.first_items(8) { player.press(keys[other % keys.size], 2) }
   player.press(if is_by_escape { escape } else { "n" })
   expect player.app == app and player.screen() == screen and not player.session.has_quit()
+}
+
+test "the question waits while the terminal is too small, where only q quits" {
+  var player = Player.out_of_breath()
+  player.press("q")
+  before = player.app
+  player.session.resize((79, 24))
+  player.press("ny", 10)
+  player.session.resize((80, 24))
+  expect player.is_asked_to_quit() and player.app == before and not player.session.has_quit()
+  player.session.resize((79, 24))
+  player.press("q")
+  expect player.session.has_quit()
 }

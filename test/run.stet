@@ -41,6 +41,8 @@ fn main() {
   wait_for(terminal, edit screen, "Astrid ↓ call")
   wait_for(terminal, edit screen, "Astrid home")
   terminal.add("q".bytes)
+  wait_for(terminal, edit screen, "Quit the game?")
+  terminal.add("y".bytes)
 
   // Read to the end, since it can't end while the terminal's buffer is full.
   while tasks.limit_waits(10s, () => terminal.next()) is not none {}
