@@ -696,3 +696,30 @@ test "the question waits while the terminal is too small, where only q quits" {
   player.press("q")
   expect player.session.has_quit()
 }
+
+test "a look's line begins with the call that's waiting, which goes after Enter" {
+  (second_call, opening, no_call, voice) = each(
+    (
+      " ",
+      "Drawing breath to shout — Shout — too soon",
+      "Drawing breath to shout — No other call",
+      24,
+    ),
+    (
+      "s",
+      "Drawing breath to murmur — Shout — too soon",
+      "Drawing breath to murmur — No other call",
+      26,
+    ),
+    ("", "Shout — too soon", "No call", 27),
+  )
+  var player = Player.out_of_breath(second_call)
+  player.press("l")
+  expect player.hint() == opening
+  player.press("n")
+  expect player.hint() == no_call
+  player.press("\r", 2)
+  expect player.app.game.voice == 27
+  player.press("", 1)
+  expect player.app.game.voice == voice
+}
