@@ -723,3 +723,18 @@ test "a look's line begins with the call that's waiting, which goes after Enter"
   player.press("", 1)
   expect player.app.game.voice == voice
 }
+
+test "after any three keys, the screen says which call is waiting, and never that none would go" {
+  keys = ["s", "l", "n", "p", "q", "\r", escape]
+  var player = Player.out_of_breath(each(" ", ""))
+  for key in [each(keys), each(keys), each(keys)] {
+    player.press(key)
+    screen = player.screen()
+    if player.app.game.waiting is some(waiting) {
+      expect screen.contains("Drawing breath to {waiting.call.name}")
+      expect not screen.contains("No call")
+    } else {
+      expect not screen.contains("Drawing breath") and not screen.contains("No other call")
+    }
+  }
+}
