@@ -18,6 +18,7 @@
 12. Two calls are never less than 0.6 seconds apart.
 13. The aim, the calls, the trails, the labels and the pen are never drawn in the color of what's behind them, with 16 colors or more. A direct call and an echo differ in color.
 14. No single key but Ctrl-C ends the program while I'm playing or looking, and taking back a `q` costs nothing.
+15. While a call waits, the screen says so, in play and in a look.
 
 ## Other rules that a player would notice
 - Calls are aimed. A call spreads 15 degrees to each side of its aim, and each key turns the aim by 15 degrees.
@@ -35,7 +36,7 @@
 - The pen can be entered from any side.
 - A press less than 0.2 seconds after the last call, or one that costs more voice than is left, does nothing, and leaves a waiting call as it is.
 - In play, a press from 0.2 seconds after the last call, but before 0.6, makes a call wait, in place of any that was waiting. At 0.6 seconds it goes as if the key were pressed then, after any stroke at that moment. Only then is it paid for, and only then does it count as the last call.
-- While a call waits, `Drawing breath to shout` or `Drawing breath to murmur` takes the place of the hint. A look has its own line there, which doesn't mention it.
+- While a call waits, `Drawing breath to shout` or `Drawing breath to murmur` takes the place of the hint. A look's line begins with the same words, and then says `No other call` in place of `No call`.
 - A call keeps waiting through a pause, a look or `Quit the game?`, and while the terminal is too small. If the evening ends before it's due, or just as it is, it's dropped, unpaid and uncounted, and the hint is back.
 - When the voice runs out, the evening goes on until the last echo has died and the goats have forgotten it.
 - Time stops during a pause, a look or `Quit the game?`, and while the terminal is too small. A look stays open then, and costs no more.

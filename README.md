@@ -38,7 +38,7 @@ With more than five seconds of light left, `l` stops time and shows what would f
 
 Each stray's trail is a line of arrows, yellow where a direct call leads the step and pink where an echo does. It ends in the goat's initial, in lower case, or in a count if several would finish there. Below the map, each goat is said to be `home`, to reach the pen (`→ pen`), to stay or to take so many steps. The next line names the call, and any ending that would follow. If it says `not enough voice` or `too soon`, you're seeing what follows without that call, and Enter doesn't send it.
 
-A call that was already waiting is shown going along the look's aim. After Enter it goes just as it was shown, however you row and aim, unless you replace it or look again. After Escape it follows the boat and the aim as usual.
+While a call waits, that line begins `Drawing breath to shout` or `Drawing breath to murmur`, and says `No other call` in place of `No call`. The waiting call is shown going along the look's aim. After Enter it goes just as it was shown, however you row and aim, unless you replace it or look again. After Escape it follows the boat and the aim as usual.
 
 ## What's proved
 The proofs are about the rules, on any map. A call is a fan of rays, and the proofs follow each ray, and not the arc that they make together.

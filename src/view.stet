@@ -96,7 +96,7 @@ fn show_evening(app: App, palette: ColorSupport) {
   )
   ui.styled_text(app.game.herd.goats.map(goat => goat_status(app.game, goat)), wraps: false)
   if app.game.waiting is some(waiting) {
-    ui.label("Drawing breath to {waiting.call.name}", style: Style { bold: true })
+    ui.label(waiting_line(waiting.call), style: Style { bold: true })
   } else {
     ui.label(app.level().hint, style: Style { italic: true })
   }
@@ -274,8 +274,14 @@ fn named_status(name: Name, doing: Str, color: tui.Color) -> Run {
   Run { text: "{name.title} {doing}".pad_end(16), style: Style { color } }
 }
 
+fn waiting_line(call: Call) -> Text { "Drawing breath to {call.name}" }
+
 fn look_line(game: Evening, call: Call?, ending: Ending?) -> Text {
-  var parts: List<Str> = [call?.title else "No call"]
+  var parts: List<Text> = match game.waiting {
+    some(waiting) => [waiting_line(waiting.call), call?.title else "No other call"]
+    none => [call?.title else "No call"]
+  }
+
   if call is some(tried) and game.refusal(tried) is some(refusal) { parts.push(reason(refusal)) }
   if ending is some(end) { parts.push(tally.headline(end)) }
   parts.join(" — ")

@@ -577,9 +577,11 @@ test "a call that's due just as night falls isn't sent, but one that's due a tic
 test "a call keeps waiting through a look, which shows where it would lead along the look's aim" {
   var player = Player.drawing_breath()
   player.press("l", 30)
-  expect player.look_lines() == ["Astrid → pen Bruse stays Clover 7 steps", "Shout — too soon"]
+  expect player.look_lines()
+    == ["Astrid → pen Bruse stays Clover 7 steps", "Drawing breath to shout — Shout — too soon"]
   player.press("aaan")
-  expect player.look_lines() == ["Astrid → pen Bruse 5 steps Clover stays", "No call"]
+  expect player.look_lines()
+    == ["Astrid → pen Bruse 5 steps Clover stays", "Drawing breath to shout — No other call"]
   player.press("s" + each("\r", escape), 4)
   expect player.hint() == "Drawing breath to shout" and player.app.game.voice == 29
   expect player.finishes() == [(18, 11), (11, 3), (29, 6)] and player.app.game.voice == 26
@@ -737,4 +739,12 @@ test "after any three keys, the screen says which call is waiting, and never tha
       expect not screen.contains("Drawing breath") and not screen.contains("No other call")
     }
   }
+}
+
+test "a look's longest line, with a waiting call, a refusal and an ending, isn't cut off" {
+  var player = Player.new()
+  player.app.game = Evening.new(evening.Level { ..levels.all[0], voice: 2 })
+  player.press("s", 10)
+  player.press("sl")
+  expect player.hint() == "Drawing breath to murmur — Shout — not enough voice — Your voice is gone"
 }
