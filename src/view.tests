@@ -748,3 +748,31 @@ test "a look's longest line, with a waiting call, a refusal and an ending, isn't
   player.press("sl")
   expect player.hint() == "Drawing breath to murmur — Shout — not enough voice — Your voice is gone"
 }
+
+fn Player.is_at_tally(edit self) -> Bool { @screen().contains("The evening's tally") }
+
+test "an Enter that's repeating as night falls leaves the tally up, and a later one goes on" {
+  var player = Player.new()
+  player.wait_until(149 * 25)
+  for _ in 0..45 { player.press("\r", 1) }
+
+  // That's 150.8 seconds, and the wait is until 151.2 or 155.
+  player.press("\r", each(10, 105))
+  expect player.is_at_tally() and player.screen().contains("Night has fallen")
+  player.press("\r")
+  expect player.screen().contains("2. The Answering Wall") and not player.is_at_tally()
+}
+
+test "the tally's other keys work at once" {
+  var player = Player.new()
+  player.wait_until(149 * 25)
+  player.press("", each(25, 30))
+  expect player.is_at_tally()
+  key = each("r", "m", "q")
+  player.press(key)
+  match key {
+    "r" => expect player.app == Player.new().app
+    "m" => expect player.app == App.new()
+    else => expect player.session.has_quit()
+  }
+}
