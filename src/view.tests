@@ -776,3 +776,35 @@ test "the tally's other keys work at once" {
     else => expect player.session.has_quit()
   }
 }
+
+// Plays a short evening until it ends in this way.
+fn Player.reach(edit self, ending: Ending) {
+  (map, voice) = match ending {
+    :all_home => ("A\n=\n@", 9)
+    :dark => ("A\n~\n@", 9)
+    :voiceless => ("@\n~\nA", 1)
+  }
+
+  @app.game = Evening.new(evening.Level { ..levels.all[0], map, voice, daylight_seconds: 1 })
+  @press("s")
+  while @app.game.ending() is none { @press("", 1) }
+  expect @app.game.ending() == ending
+}
+
+test "however an evening ends, each tally outlasts its first second of keys, and then takes Enter" {
+  (ending, wait) = (each(Ending.all), each(0, 30))
+  var player = Player.new()
+  for next in 1..=2 {
+    player.reach(ending)
+    for _ in 0..25 {
+      player.press("\r sadlnpy{left}{escape}")
+      expect player.is_at_tally()
+      player.press("", 1)
+    }
+
+    player.press("", wait)
+    expect player.is_at_tally()
+    player.press("\r")
+    expect player.app.level_index == next and not player.is_at_tally()
+  }
+}
