@@ -50,4 +50,5 @@
 - A step has the color of the arrival that led it, whatever the goat meets on the way. It's drawn as an arrow, and a tile that both a direct call and an echo lead onto shows both colors.
 - A trail ends in the goat's initial, or in the number of strays that would finish there, underlined. Goats, their labels and the boat are drawn over trails, and don't move aside for them.
 - The tally counts the looks. An evening that's started, afresh or again, has its full light, no looks and no call waiting.
+- An Enter in the tally's first second is dropped, and not acted on later. If the terminal gets too small in that second, the second starts again when the tally is back.
 - Any evening can be chosen from the menu, and Enter at the tally goes on to the next, whether or not this one was won. Nothing is saved.

@@ -18,7 +18,7 @@ It needs a UTF-8 terminal of at least 80 by 24, whose font has 🐐 and 🚣. Si
 
 At the menu, the pause, the tally and the notice that the terminal is too small, `q` quits at once. So does Ctrl-C, anywhere.
 
-A call spreads as a yellow arc, and its echoes are pink. A goat walks toward the strongest one that has reached it in the last three seconds. A direct call drowns its own echo until the goat forgets the call, so to lead a goat away from you, aim past it at the rock. The evening ends with a tally when every goat is home, night falls or your voice is gone.
+A call spreads as a yellow arc, and its echoes are pink. A goat walks toward the strongest one that has reached it in the last three seconds. A direct call drowns its own echo until the goat forgets the call, so to lead a goat away from you, aim past it at the rock. The evening ends with a tally when every goat is home, night falls or your voice is gone. The tally ignores Enter for its first second, in case you're still holding that key, but its other keys work at once.
 
 ## Drawing breath
 Calls are at least 0.6 seconds apart. If you press Space or `s` a moment early, the call waits, and `Drawing breath to shout` or `Drawing breath to murmur` takes the place of the hint. When the 0.6 seconds are up, it goes by itself, from where the boat is then and along the aim that you have then, and only then costs its voice. So you can call one goat, ask for the next call and swing your aim.
@@ -82,7 +82,7 @@ Looking
 - That a look fixes a waiting call just where it would have gone from anyway, and that Escape leaves it free.
 - A look's trails and words, why it says that a call can't be sent, and that Enter sends the call that's shown and Escape none.
 - That with 16 colors, 256 or more, the aim, the calls, the trails, the labels and the fence differ in color from their background until nightfall, and a direct call from an echo.
-- The tally's words, the screen, the keys and the pace of play.
+- The tally's words and its first second, the screen, the keys and the pace of play.
 
 ## What's checked at run time
 - That no new ray is faster than sound along either axis, which the proof about rock relies on.

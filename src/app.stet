@@ -14,6 +14,8 @@ pub data App {
   game: Evening,
   // The question is asked over play or a look, which waits as it was.
   is_asking_to_quit: Bool = false,
+  // This evening's tally has been up for long enough that Enter may dismiss it.
+  has_seen_tally: Bool = false,
 }
 
 pub fn App.new() -> App {
@@ -34,6 +36,7 @@ pub fn App.choose(edit self, level_index: Size) {
 pub fn App.start(edit self) {
   @game = Evening.new(@level())
   @stage = :playing
+  @has_seen_tally = false
 }
 
 pub fn App.open_look(edit self) {

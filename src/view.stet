@@ -18,6 +18,9 @@ const screen_rows = levels.map_height + 4
 
 const gauge_columns = 12
 
+// The tally ignores Enter for this long.
+const time_to_see_tally = 1s
+
 const introduction = """
   Dusk is coming, and the goats are out on the ledges. Call them into the fenced pen from your boat.
 
@@ -151,6 +154,7 @@ fn quit_dialog(edit app: App) {
 }
 
 // This appears by itself, so it ignores the keys for rowing and calling, which may still be held.
+// So may Enter, which sends a look's call.
 fn tally_dialog(edit app: App, ending: Ending) {
   ui.dialog("tally", "The evening's tally", width: :fixed(52), () => {
     ui.column(gap: 1, padding: (2, 1), () => {
@@ -161,7 +165,8 @@ fn tally_dialog(edit app: App, ending: Ending) {
       key_line([("enter", next), ("r", "again"), ("m", "menu"), ("q", "quit")])
     })
 
-    if ui.is_pressed(:enter) { app.next_evening() }
+    if ui.after("seen", time_to_see_tally) { app.has_seen_tally = true }
+    if app.has_seen_tally and ui.is_pressed(:enter) { app.next_evening() }
     if ui.is_pressed(:char('r')) { app.start() }
     if ui.is_pressed(:char('m')) { app.choose(app.level_index) }
     if ui.is_pressed(:char('q')) { ui.quit() }

@@ -112,6 +112,7 @@ test "from the tally, r tries again, Enter goes on and q quits" {
   (key, title) = each(("r", "1. Home Water"), ("\r", "2. The Answering Wall"))
   var player = Player.new()
   player.wait_for_dark()
+  if key == "\r" { player.press("", 25) }
   player.press(key)
   expect player.screen().contains(title) and player.app.game.now == 0
   player.wait_for_dark()
@@ -144,6 +145,7 @@ test "the menu comes after the last evening, or at m" {
   player.press("{down.repeat(4)}\r")
   keys = each("pm", "m", "\r")
   if keys != "pm" { player.wait_for_dark() }
+  if keys == "\r" { player.press("", 25) }
   player.press(keys)
   expect player.app.stage == :choosing and player.app.game.now == 0
 }
@@ -807,4 +809,16 @@ test "however an evening ends, each tally outlasts its first second of keys, and
     player.press("\r")
     expect player.app.level_index == next and not player.is_at_tally()
   }
+}
+
+test "resizing the terminal doesn't start the tally's second again" {
+  (ticks_before, size) = each((10, (120, 40)), (25, (79, 24)))
+  var player = Player.new()
+  player.wait_for_dark()
+  player.press("", ticks_before)
+  player.session.resize(size)
+  player.press("", 25 - ticks_before)
+  player.session.resize((80, 24))
+  player.press("\r")
+  expect player.app.level_index == 1
 }
