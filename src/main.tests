@@ -63,3 +63,41 @@ test "the aim's sides are drawn to suit the terminal's colors" {
   expect dots.all(run => run.style.color != run.style.background)
   expect dots.all(run => (run.style.color is :rgb(red, _, _) and red < 255) == has_faint_dots)
 }
+
+const escape = "\x1b"
+const left = "\x1b[D"
+
+// Opens a look at the very start, types `first` and then `second` after this gap, and returns the
+// screen a moment later.
+fn screen_after_look(first: Str, gap: Duration, second: Str) -> Text {
+  Stdin.after(1s, "\rl")
+  if gap == 0s {
+    Stdin.after(2s, first + second)
+  } else {
+    Stdin.after(2s, first)
+    Stdin.after(2s + gap, second)
+  }
+
+  screen_at(2.3s).text()
+}
+
+fn is_looking(screen: Str) -> Bool { screen.contains("esc go on") }
+
+// The map's row 16 is the screen's line 17.
+fn boat_column(screen: Str) -> Int { tui.display_width(screen.lines()[17].cut_text("🚣").0) / 2 }
+
+test "Escape closes a look, and a key that's close behind it counts too" {
+  run_as_written()
+  (key, column, voice) = each((left, 17, 30), (" ", 18, 27))
+  screen = screen_after_look(escape, each(0ms, 20ms), key)
+  expect not is_looking(screen) and boat_column(screen) == column
+  expect screen.contains(" {voice}  Light")
+}
+
+test "an arrow is never an Escape, even if it comes in pieces" {
+  run_as_written()
+  arrow = escape + each("[", "O") + each("A", "B", "C", "D")
+  split = each(1, 2)
+  screen = screen_after_look(arrow[..split], each(0ms, 20ms), arrow[split..])
+  expect is_looking(screen) and boat_column(screen) == 18
+}
