@@ -101,3 +101,27 @@ test "an arrow is never an Escape, even if it comes in pieces" {
   screen = screen_after_look(arrow[..split], each(0ms, 20ms), arrow[split..])
   expect is_looking(screen) and boat_column(screen) == 18
 }
+
+// What's on the screen once a look at the very start has been closed, and this key pressed in play.
+table sign_of(key: Char) -> Str {
+  ' '  => " 27  Light"
+  's'  => " 29  Light"
+  'l'  => " 2:20"
+  'p'  => "Paused."
+  'q'  => "Quit the game?"
+  else => "p pause/restart/menu"
+}
+
+test "whatever key follows Escape, and however soon, both count" {
+  run_as_written()
+  key = Char(u8(each(0..128)))
+  if key is '\x03' | '\x1a' { return }  // Ctrl-C and Ctrl-Z leave no screen to read.
+  expect screen_after_look(escape, each(0ms, 45ms, 55ms), "{key}").contains(sign_of(key))
+}
+
+test "whatever key follows an Escape that takes back a q, the look is open again" {
+  run_as_written()
+  key = each("s", "[", "O", "]", left)
+  screen = screen_after_look("q{escape}", each(0ms, 45ms), key)
+  expect is_looking(screen) and screen.contains(if key == "s" { "Murmur" } else { "Shout" })
+}
