@@ -43,6 +43,7 @@
 - `Quit the game?` takes only `y`, `n` and Escape, and not another `q`. If the terminal gets too small, the question waits behind that notice, where `q` quits at once.
 - A look can be taken only during play, with more than five seconds of light left. The gauge, the clock and the dusk on the map show its cost at once.
 - A look opens showing a shout. The arrows and p do nothing in it, and the aim stays turned afterward. A stroke that was asked for before the look is still taken after it.
+- Escape and a key that follows it both count, in order, however close together they come, so Alt with a key counts as both. But Escape, `[` or `O`, and a third key, each within 0.05 seconds of the last, are taken for one key such as an arrow. And an arrow whose own bytes arrive more than 0.05 seconds apart, as over a slow link, can't be told from an Escape.
 - A look counts a waiting call, the calls in the air and what the goats remember. It runs until no call is waiting or in the air and no stray remembers one, or until the evening would end, so it doesn't show a nightfall that comes after all is still.
 - If a look's call can't be sent, it says `not enough voice`, or failing that `too soon`, and shows what follows without it. Enter then neither sends it nor makes it wait.
 - A look shows a waiting call going along the look's aim, from where the boat would be by then. After Enter it goes just so, however I row and aim, unless I replace it or look again. After Escape it follows the boat and the aim as usual.

@@ -21,7 +21,8 @@ fn run_on_screen(edit app: App) -> ui.Ending {
     palette = ScreenIo.palette()
     ui.run(
       edit app,
-      ui.Options { uses_mouse: false },
+      // Without Alt, Escape and a key that's close behind it are two keys.
+      ui.Options { uses_mouse: false, uses_alt: false },
       (edit draft, edit provider) => with ui.View = edit provider {
         view.show(edit draft, palette)
       },

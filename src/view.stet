@@ -149,7 +149,7 @@ fn quit_dialog(edit app: App) {
   ui.dialog("quit", "Quit the game?", width: :fixed(30), () => {
     ui.column(padding: (2, 1), () => key_line([("y", "quit"), ("n esc", "go back")]))
     if ui.is_pressed(:char('y')) { ui.quit() }
-    if ui.is_pressed(:char('n')) or ui.is_pressed(:escape) { app.is_asking_to_quit = false }
+    if ui.is_pressed(:char('n')) or is_escape_pressed() { app.is_asking_to_quit = false }
   })
 }
 
@@ -213,7 +213,15 @@ fn look_controls(edit app: App, shown: Call?) {
   if ui.is_pressed(:char('n')) { app.stage = :looking(none) }
   aim_controls(edit app.game)
   if ui.is_pressed(:enter) { app.close_look(shown) }
-  if ui.is_pressed(:escape) { app.stage = :playing }
+  if is_escape_pressed() { app.stage = :playing }
+}
+
+// An arrow begins with Escape and [ or O, so those pairs still arrive as one key with Alt. Neither
+// second key does anything in this game.
+fn is_escape_pressed() -> Bool {
+  ui.is_pressed(:escape)
+    or ui.is_pressed(:char('['), mods: :alt)
+    or ui.is_pressed(:char('O'), mods: :alt)
 }
 
 fn aim_controls(edit game: Evening) {

@@ -32,7 +32,7 @@ fn Player.screen(edit self) -> Text {
 
 // Types the keys, and then lets this many ticks' worth of time pass.
 fn Player.press(edit self, keys: Str, ticks: Int = 0) {
-  @session.send_keys(keys)
+  @session.send_keys(keys, uses_alt: false)
   _ = @screen()
   for _ in 0..ticks {
     @session.advance(40ms)

@@ -37,7 +37,9 @@ fn main() {
   // A lone Escape is only known for one after a short wait.
   terminal.add("\x1b".bytes)
   wait_for(terminal, edit screen, "Astrid grazes")
-  terminal.add(" ".bytes)
+
+  // A key that comes with it counts too.
+  terminal.add("l\x1b ".bytes)
   wait_for(terminal, edit screen, "Astrid ↓ call")
   wait_for(terminal, edit screen, "Astrid home")
   terminal.add("q".bytes)
