@@ -71,6 +71,10 @@ Looking
 - A look plays ahead until all is still or the evening ends, and no further. It records each goat's steps, and the ray that led each one.
 - A look comes true if you leave it by Enter, and then only row, aim and wait. Once all is still or the evening is over, every goat has taken exactly those steps, and any ending that it foresaw is the one that you have. That holds with a call waiting too, but not after Escape, when rowing or aiming can change that call. It's only tested that the look and Enter use the call that you chose, and that the screen shows those steps.
 
+Quitting
+- While you're playing or looking, on a terminal of at least 80 by 24, the game quits only if it has already asked, and `y` is pressed. Ctrl-C and signals are apart from that.
+- Asking, waiting at the question and taking it back change nothing about the evening, a waiting call or an open look, whatever is pressed. It's only tested that `q` asks, and that `y`, `n` and Escape answer.
+
 ## What's only tested
 - That no call slips between two rocks that touch only at their tips, or is heard through them.
 - Which of two faces in a ray's way reflects it first, and just where and which way it comes out of a corner.
@@ -78,7 +82,7 @@ Looking
 - That a call's rays are close and slow enough that it can't pass through a goat unheard.
 - That each evening can be won, with half of its voice and daylight.
 - Reading a map, what a call costs, the length of a stride and of the daylight, and rowing.
-- That Space and `s` each make one press, and that a call keeps waiting through a pause and while the terminal is too small.
+- That Space and `s` each make one press, that a call keeps waiting through a pause and while the terminal is too small, and that the screen says so in play and in a look.
 - That a look fixes a waiting call just where it would have gone from anyway, and that Escape leaves it free.
 - A look's trails and words, why it says that a call can't be sent, and that Enter sends the call that's shown and Escape none.
 - That with 16 colors, 256 or more, the aim, the calls, the trails, the labels and the fence differ in color from their background until nightfall, and a direct call from an echo.

@@ -50,8 +50,21 @@ pub fn show(edit app: App, palette: ColorSupport) {
     app.game.voice == old app.game.voice and app.game.rays == old app.game.rays
   }
 
+  // Play or a look is quit only by y at the question, or from the notice about the terminal's size.
+  claim before ui.quit() {
+    old app.stage is :choosing | :paused
+      or (old app.stage is :playing and (old app.game).ending() is not none)
+      or (old app.is_asking_to_quit and ui.is_pressed(:char('y')) returned true)
+      or is_too_small returned true
+  }
+
+  // Asking that question, waiting at it and taking it back change nothing else.
+  claim if old app.is_asking_to_quit or app.is_asking_to_quit {
+    app == App { ..old app, is_asking_to_quit: app.is_asking_to_quit }
+  }
+
   ui.with_size((columns, rows) => {
-    if columns < screen_columns or rows < screen_rows {
+    if is_too_small(columns, rows) {
       // The evening's timer isn't running here, so no daylight is lost.
       ui.text(
         "The fjord needs a terminal of {screen_columns} by {screen_rows}, and this one is {columns} by {rows}. Make it larger, or press q to quit."
@@ -62,6 +75,12 @@ pub fn show(edit app: App, palette: ColorSupport) {
       ui.column(padding: margin, () => screen(edit app, palette))
     }
   })
+}
+
+fn is_too_small(columns: Int, rows: Int) -> Bool {
+  claim result == (columns < 80 or rows < 24)
+
+  columns < screen_columns or rows < screen_rows
 }
 
 fn screen(edit app: App, palette: ColorSupport) {
