@@ -42,7 +42,9 @@ test "it says so if there's no terminal" {
 fn screen_at(time: Duration) -> tui.Frame {
   Stdin.after(time, "\x03")
   expect main() == 130
-  (drawn, _) = Stdout.out.cut_bytes("\x1b[?1049l")  // This leaves the full screen.
+
+  // Without this sequence, the terminal never leaves the full screen.
+  drawn = Stdout.out.replace("\x1b[?1049l", "")
   var pane = tui.Pane.new(80, 24, 0)
   _ = pane.push(drawn)
   pane.frame(0)
@@ -115,7 +117,7 @@ table sign_of(key: Char) -> Str {
 test "whatever key follows Escape, and however soon, both count" {
   run_as_written()
   key = Char(u8(each(0..128)))
-  if key is '\x03' | '\x1a' { return }  // Ctrl-C and Ctrl-Z leave no screen to read.
+  if key is '\x03' { return }  // Ctrl-C ends the program before it draws again.
   expect screen_after_look(escape, each(0ms, 45ms, 55ms), "{key}").contains(sign_of(key))
 }
 
@@ -124,4 +126,14 @@ test "whatever key follows an Escape that takes back a q, the look is open again
   key = each("s", "[", "O", "]", left)
   screen = screen_after_look("q{escape}", each(0ms, 45ms), key)
   expect is_looking(screen) and screen.contains(if key == "s" { "Murmur" } else { "Shout" })
+}
+
+test "the question is still up after Ctrl-Z, and can be taken back" {
+  run_as_written()
+  Signals.after(2.05s, :cont)
+  answer = each("", "n")
+  screen = screen_after_look("sq\x1a", 100ms, "a{answer}")
+  expect screen.contains("Quit the game?") == (answer == "")
+    and is_looking(screen) == (answer == "n")
+  expect screen.contains("Astrid → pen    Bruse stays") and screen.contains(" 2:25")
 }

@@ -682,7 +682,8 @@ test "whatever led up to a q, and whatever else is pressed, taking it back costs
   player.press("q")
   expect player.is_asked_to_quit()
 
-  keys = all_keys().filter(key => key is not "y" | "n" and key != escape)
+  // A Session never resumes after Ctrl-Z, so main.tests tries that key.
+  keys = all_keys().filter(key => key is not "y" | "n" | "\x1a" and key != escape)
   for other in others.first_items(8) { player.press(keys[other % keys.size], 2) }
   player.press(if is_by_escape { escape } else { "n" })
   expect player.app == app and player.screen() == screen and not player.session.has_quit()
