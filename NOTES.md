@@ -1,7 +1,7 @@
 # Notes
 
 ## Open questions
-- Should a waiting call follow the boat and the aim after a look? It's meant to go from where the boat is then, along the aim that I have then. But if I leave a look by Enter and row or aim before it goes, the look would have lied (rule 9), and dropping the call would make the look cost more than light (rule 10). So for now, Enter fixes it as it was shown.
+None.
 
 ## Rules that must always hold
 1. A goat never hears a call that hasn't reached it, and never moves until one has.
@@ -40,7 +40,7 @@
 - A call keeps waiting through a pause, a look or `Quit the game?`, and while the terminal is too small. If the evening ends before it's due, or just as it is, it's dropped, unpaid and uncounted, and the hint is back.
 - When the voice runs out, the evening goes on until the last echo has died and the goats have forgotten it.
 - Time stops during a pause, a look or `Quit the game?`, and while the terminal is too small. A look stays open then, and costs no more.
-- `Quit the game?` takes only `y`, `n` and Escape, and not another `q`. If the terminal gets too small, the question waits behind that notice, where `q` quits at once.
+- `Quit the game?` takes only `y`, `n` and Escape, and not another `q`. Ctrl-Z suspends the program there, as it does anywhere. If the terminal gets too small, the question waits behind that notice, where `q` quits at once.
 - A look can be taken only during play, with more than five seconds of light left. The gauge, the clock and the dusk on the map show its cost at once.
 - A look opens showing a shout. The arrows and p do nothing in it, and the aim stays turned afterward. A stroke that was asked for before the look is still taken after it.
 - Escape and a key that follows it both count, in order, however close together they come, so Alt with a key counts as both. But Escape, `[` or `O`, and a third key, each within 0.05 seconds of the last, are taken for one key such as an arrow. And an arrow whose own bytes arrive more than 0.05 seconds apart, as over a slow link, can't be told from an Escape.

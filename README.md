@@ -72,7 +72,7 @@ Looking
 - A look comes true if you leave it by Enter, and then only row, aim and wait. Once all is still or the evening is over, every goat has taken exactly those steps, and any ending that it foresaw is the one that you have. That holds with a call waiting too, but not after Escape, when rowing or aiming can change that call. It's only tested that the look and Enter use the call that you chose, and that the screen shows those steps.
 
 Quitting
-- While you're playing or looking, on a terminal of at least 80 by 24, the game quits only if it has already asked, and `y` is pressed. Ctrl-C and signals are apart from that.
+- While you're playing or looking, on a terminal of at least 80 by 24, the game quits only if it has already asked, and `y` is pressed. That doesn't cover Ctrl-C or a signal, which end it anywhere.
 - Asking, waiting at the question and taking it back change nothing about the evening, a waiting call or an open look, whatever is pressed. It's only tested that `q` asks, and that `y`, `n` and Escape answer.
 
 ## What's only tested
