@@ -86,7 +86,7 @@ Quitting
 - That a look fixes a waiting call just where it would have gone from anyway, and that Escape leaves it free.
 - A look's trails and words, why it says that a call can't be sent, and that Enter sends the call that's shown and Escape none.
 - That with 16 colors, 256 or more, the aim, the calls, the trails, the labels and the fence differ in color from their background until nightfall, and a direct call from an echo.
-- That Escape and a key that's close behind it both count, and that an arrow is never an Escape.
+- That Escape and a key that's close behind it both count, and that an arrow is never an Escape, so long as its bytes arrive within 0.05 seconds of each other.
 - The tally's words and its first second, the screen, the keys and the pace of play.
 
 ## What's checked at run time
