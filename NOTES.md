@@ -21,35 +21,17 @@ None.
 15. While a call waits, the screen says so, in play and in a look.
 
 ## Other rules that a player would notice
-- Calls are aimed. A call spreads 15 degrees to each side of its aim, and each key turns the aim by 15 degrees.
-- Sound travels 12.5 tiles a second, and weakens as it goes. With nothing in the way, a shout carries 60 tiles and a murmur 25. What leaves the map is lost.
-- A call's last sound is half a tile short of its range, and a goat hears it on any part of its tile. So at the very end of the range, some goats hear it and some don't: at exactly 60 or 25 tiles, one that's due east or south does, and one that's due west or north doesn't.
+- A call spreads 15 degrees to each side of its aim, and each key turns the aim by 15 degrees. It travels 12.5 tiles a second, and passes over ravines, the cliffs below the ledges, the pen and the goats.
+- A call's last sound is half a tile short of its range, and a goat hears it on any part of its tile. So at exactly the range, a goat that's due east or south hears it, and one that's due west or north doesn't.
 - A goat beside the boat faces the sound that it first hears, and not the boat itself. Of a call's rays in one tick, that's the leftmost, as the caller sees them.
-- Only rock reflects or blocks a call, and two rocks that touch at their tips leave no gap. A call passes over ravines, the cliffs below the ledges, the pen and the goats.
-- A goat remembers an arrival for three seconds. Of two that are equally strong, it follows the later. If they came in the same tick, it keeps to the one that it heard first.
-- A standing goat hears what's on its tile. One that steps also hears, at that moment, what's on the tile that it takes, and on a diagonal what's within a third of a tile of the corner that it crosses. What it meets during a step steers only its later steps.
-- A goat takes a step every 0.6 seconds, in one of eight directions. If that step is barred, it stands, and doesn't slide along the edge.
-- A goat can cut a corner, but won't leap between two ledges that only touch at their tips.
+- The goats step together every 0.6 seconds, each in one of eight directions, and can enter the pen from any side. What a goat meets during a step steers only its later steps.
+- A goat's label is above it, or on the nearest free tile if the boat or another goat is there. Goats can share a tile, and their label then shows how many there are, and the way that one of them wants to go.
 - With 256 colors, the aim's sides and a weak call are less faint than in full color. With 16 they aren't faint at all, and the dusk doesn't dim the fence. Grass, waves and crags may fade from sight.
-- Goats can share a tile. Their label then shows how many there are, and the way that one of them wants to go.
-- A goat's label is above it, or on the nearest free tile if the boat or another goat is there.
-- The pen can be entered from any side.
-- A press less than 0.2 seconds after the last call, or one that costs more voice than is left, does nothing, and leaves a waiting call as it is.
-- In play, a press from 0.2 seconds after the last call, but before 0.6, makes a call wait, in place of any that was waiting. At 0.6 seconds it goes as if the key were pressed then, after any stroke at that moment. Only then is it paid for, and only then does it count as the last call.
-- While a call waits, `Drawing breath to shout` or `Drawing breath to murmur` takes the place of the hint. A look's line begins with the same words, and then says `No other call` in place of `No call`.
-- A call keeps waiting through a pause, a look or `Quit the game?`, and while the terminal is too small. If the evening ends before it's due, or just as it is, it's dropped, unpaid and uncounted, and the hint is back.
-- When the voice runs out, the evening goes on until the last echo has died and the goats have forgotten it.
-- Time stops during a pause, a look or `Quit the game?`, and while the terminal is too small. A look stays open then, and costs no more.
-- `Quit the game?` takes only `y`, `n` and Escape, and not another `q`. Ctrl-Z suspends the program there, as it does anywhere. If the terminal gets too small, the question waits behind that notice, where `q` quits at once.
-- A look can be taken only during play, with more than five seconds of light left. The gauge, the clock and the dusk on the map show its cost at once.
-- A look opens showing a shout. The arrows and p do nothing in it, and the aim stays turned afterward. A stroke that was asked for before the look is still taken after it.
-- Escape and a key that follows it both count, in order, however close together they come, so Alt with a key counts as both. But Escape, `[` or `O`, and a third key, each within 0.05 seconds of the last, are taken for one key such as an arrow. And an arrow whose own bytes arrive more than 0.05 seconds apart, as over a slow link, can't be told from an Escape.
-- A look counts a waiting call, the calls in the air and what the goats remember. It runs until no call is waiting or in the air and no stray remembers one, or until the evening would end, so it doesn't show a nightfall that comes after all is still.
-- If a look's call can't be sent, it says `not enough voice`, or failing that `too soon`, and shows what follows without it. Enter then neither sends it nor makes it wait.
-- A look shows a waiting call going along the look's aim, from where the boat would be by then. After Enter it goes just so, however I row and aim, unless I replace it or look again. After Escape it follows the boat and the aim as usual.
-- In a look, the line of goats says `home`, `→ pen`, `stays` or the number of steps, which counts those that are retraced.
-- A step has the color of the arrival that led it, whatever the goat meets on the way. It's drawn as an arrow, and a tile that both a direct call and an echo lead onto shows both colors.
-- A trail ends in the goat's initial, or in the number of strays that would finish there, underlined. Goats, their labels and the boat are drawn over trails, and don't move aside for them.
-- The tally counts the looks. An evening that's started, afresh or again, has its full light, no looks and no call waiting.
-- An Enter in the tally's first second is dropped, and not acted on later. If the terminal gets too small in that second, the second starts again when the tally is back.
+- A waiting call goes after any stroke at that moment, and only then counts as the last call. If the evening ends just as it's due, it's dropped too, and the hint is back. It doesn't carry over to an evening that's started, afresh or again.
+- A look can be taken only during play, and opens showing a shout. The gauge, the clock and the dusk show its cost at once. The arrows and `p` do nothing in it. A stroke that was asked for before it is still taken afterward, and a waiting call is shown going from where the boat would be by then.
+- If a look's call is both too costly and too soon, it says `not enough voice`. Enter never makes a call wait.
+- A trail's step has the color of the arrival that led it, and a tile that both a direct call and an echo lead onto shows both. A trail's end is underlined, and the count of steps includes those that are retraced. Goats, their labels and the boat are drawn over trails, and don't move aside for them.
+- `Quit the game?` takes only `y`, `n` and Escape, and not another `q`. Ctrl-Z suspends the program there, as it does anywhere.
+- Time stops in a pause, and while the terminal is too small. A look, the question or the tally waits behind that notice at no cost, but if the tally's first second wasn't over, it starts again. An Enter in that second is dropped, and not acted on later.
+- Escape and a key that follows it both count, in order, so Alt with a key counts as both. But Escape, `[` or `O`, and a third key, each within 0.05 seconds of the last, are taken for one key such as an arrow. And an arrow whose own bytes arrive further apart, as over a slow link, can't be told from an Escape.
 - Any evening can be chosen from the menu, and Enter at the tally goes on to the next, whether or not this one was won. Nothing is saved.
