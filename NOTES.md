@@ -25,7 +25,7 @@ None.
 - A call's last sound is half a tile short of its range, and a goat hears it on any part of its tile. So at exactly the range, a goat that's due east or south hears it, and one that's due west or north doesn't.
 - A goat beside the boat faces the sound that it first hears, and not the boat itself. Of a call's rays in one tick, that's the leftmost, as the caller sees them.
 - The goats step together every 0.6 seconds, each in one of eight directions, and can enter the pen from any side. What a goat meets during a step steers only its later steps.
-- A goat's label is above it, or on the nearest free tile if the boat or another goat is there. Goats can share a tile, and their label then shows how many there are, and the way that one of them wants to go.
+- A goat's label is above it, or on the nearest free tile if the boat or another goat is there. Goats can share a tile, and their label then shows how many there are, and the way that one of them wants to go. Goats that are home fill the pen from its first tile, wherever they came in.
 - With 256 colors, the aim's sides and a weak call are less faint than in full color. With 16 they aren't faint at all, and the dusk doesn't dim the fence. Grass, waves and crags may fade from sight.
 - A waiting call goes after any stroke at that moment, and only then counts as the last call. If the evening ends just as it's due, it's dropped too, and the hint is back. It doesn't carry over to an evening that's started, afresh or again.
 - A look can be taken only during play, and opens showing a shout. The gauge, the clock and the dusk show its cost at once. The arrows and `p` do nothing in it. A stroke that was asked for before it is still taken afterward, and a waiting call is shown going from where the boat would be by then.
@@ -33,5 +33,6 @@ None.
 - A trail's step has the color of the arrival that led it, and a tile that both a direct call and an echo lead onto shows both. A trail's end is underlined, and the count of steps includes those that are retraced. Goats, their labels and the boat are drawn over trails, and don't move aside for them.
 - `Quit the game?` takes only `y`, `n` and Escape, and not another `q`. Ctrl-Z suspends the program there, as it does anywhere.
 - Time stops in a pause, and while the terminal is too small. A look, the question or the tally waits behind that notice at no cost, but if the tally's first second wasn't over, it starts again. An Enter in that second is dropped, and not acted on later.
+- Capital letters do nothing. Of two arrows that come before the next stroke, only the later counts.
 - Escape and a key that follows it both count, in order, so Alt with a key counts as both. But Escape, `[` or `O`, and a third key, each within 0.05 seconds of the last, are taken for one key such as an arrow. And an arrow whose own bytes arrive further apart, as over a slow link, can't be told from an Escape.
 - Any evening can be chosen from the menu, and Enter at the tally goes on to the next, whether or not this one was won. Nothing is saved.

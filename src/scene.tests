@@ -360,3 +360,11 @@ test "on any terminal, however faint a dot is, it shows, and no echo has a direc
   direct_colors = Set.of(direct.map(style => style.color))
   expect echo.first_where(style => direct_colors.has(style.color)) == none
 }
+
+test "a goat that's home is drawn on the pen's first tile, and not where it came in" {
+  var game = Evening.new(levels.all[0])
+  game.call(:murmur)
+  for _ in 0..100 { game.tick() }
+  expect game.herd.home == [0] and game.herd.goats[0].tile == Tile { x: 18, y: 11 }
+  expect marks_at(picture(game), 17, 11) == "🐐" and marks_at(picture(game), 18, 11) == "┼┼"
+}

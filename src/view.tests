@@ -823,3 +823,91 @@ test "resizing the terminal doesn't start the tally's second again" {
   player.press("\r")
   expect player.app.level_index == 1
 }
+
+// The column and the line where the screen first has this text.
+fn Player.place_of(edit self, text: Str) -> (Int, Int)? {
+  for y, line in @screen().lines() {
+    if line.cut_text(text) is (before, some(_)) { return (tui.display_width(before), y) }
+  }
+
+  none
+}
+
+test "the game is in the middle of a larger terminal, and an odd cell goes to the right or below" {
+  (size, x, y) = each(((120, 40), 20, 8), ((83, 27), 1, 1), ((81, 25), 0, 0))
+  var player = Player.new()
+  player.session.resize(size)
+  expect player.place_of("1. Home Water") == (x, y)
+  expect player.place_of("←↑↓→ row") == (x, y + 23) and player.place_of("🚣") == (x + 36, y + 17)
+}
+
+fn Player.top_line(edit self) -> Text { "{@screen().lines()[0]}" }
+
+fn Player.is_at_menu(edit self) -> Bool { @screen().contains("choose an evening") }
+
+test "the menu's choice stops at the first evening and at the last" {
+  var player = Player.at_menu()
+  player.press(up)
+  expect player.app.level().title == "Home Water"
+  player.press(down.repeat(7))
+  expect player.app.level().title == "The Hidden Pasture" and player.top_line().ends_with(" 5:00")
+}
+
+test "the last evening's tally offers to finish, which opens the menu at the first evening" {
+  var player = Player.at_menu()
+  player.press("{down.repeat(4)}\r")
+  player.wait_for_dark()
+  expect player.screen().contains("enter finish  r again  m menu  q quit")
+  player.press("", 25)
+  player.press("\r")
+  expect player.is_at_menu() and player.app.level().title == "Home Water"
+}
+
+test "m opens the menu with the same evening chosen" {
+  var player = Player.at_menu()
+  player.press("{down.repeat(2)}\rpm")
+  expect player.is_at_menu() and player.app.level().title == "Round the Ravine"
+}
+
+test "the tally's first second starts again if the terminal gets too small during it" {
+  var player = Player.new()
+  player.wait_for_dark()
+  player.press("", 10)
+  player.session.resize((79, 24))
+  expect player.screen().words().list().join(" ")
+    == "The fjord needs a terminal of 80 by 24, and this one is 79 by 24. Make it larger, or press q to quit."
+  player.press("", 50)
+  player.session.resize((80, 24))
+  player.press("", 20)
+  player.press("\r", 10)
+  expect player.is_at_tally()
+  player.press("\r")
+  expect player.top_line().starts_with("2. The Answering Wall") and not player.is_at_tally()
+}
+
+test "of two arrows within a tick, only the later is rowed" {
+  var player = Player.new()
+  player.press("{left}{up}", 10)
+  expect player.app.game.boat == Tile { x: 18, y: 15 }
+}
+
+test "the voice's gauge is empty only once the voice is gone, and the tally then says so" {
+  var player = Player.new()
+  player.press("d".repeat(12))
+
+  // Each call is 0.7 seconds after the last, which is 17 and a half ticks.
+  for i, key in "         ss".char_list() { player.press("{key}", 17 + i % 2) }
+  expect player.top_line().contains("Voice ■···········  1")
+  player.press("s")
+  expect player.top_line().contains("Voice ············  0")
+  player.press("", 25)
+  expect player.screen().contains("Your voice is gone")
+  expect player.screen().contains("Voice left: 0 of 30, after 12 calls")
+}
+
+test "capital letters do nothing in play" {
+  var player = Player.new()
+  (app, screen) = (copy player.app, player.screen())
+  player.press(each("A", "D", "S", "L", "P", "Q"))
+  expect player.app == app and player.screen() == screen and not player.session.has_quit()
+}
