@@ -3,31 +3,20 @@ import colors { ColorSupport }
 import extra/term_ui as ui
 import extra/tui { Key, Run, Style }
 import ./app { App }
-import ./evening { Call, Ending, Evening, Refusal, ticks_per_second }
-import ./fjord { Fjord }
-import ./forecast { Forecast, Walk }
-import ./goat { Goat, Name }
+import ./evening { Call, Ending, Evening, ticks_per_second }
+import ./forecast { Forecast }
 import ./grid { Compass }
 import ./levels
 import ./scene
 import ./tally
+import ./wording
 
 // The map has one line above it and three below.
 const screen_columns = 2 * levels.map_width
 const screen_rows = levels.map_height + 4
 
-const gauge_columns = 12
-
 // The tally ignores Enter for this long.
 const time_to_see_tally = 1s
-
-const introduction = """
-  Dusk is coming, and the goats are out on the ledges. Call them into the fenced pen from your boat.
-
-  A goat walks toward the loudest call that it has heard in the last three seconds, and stops at a cliff's edge. Rock sends a call back weaker, so aim past a goat and let the echo lead it.
-
-  A shout costs 3 voice and carries far. A murmur costs 1. Press l to stop time and look at where a call would lead the goats, which costs five seconds of light.
-  """
 
 const rowing_keys: List<(Key, Compass)> = [
   (:up, :north),
@@ -116,9 +105,9 @@ fn show_evening(app: App, palette: ColorSupport) {
     height: :fixed(levels.map_height),
     (edit frame) => scene.draw(edit frame, app.game, palette),
   )
-  ui.styled_text(app.game.herd.goats.map(goat => goat_status(app.game, goat)), wraps: false)
+  ui.styled_text(app.game.herd.goats.map(goat => wording.goat_status(app.game, goat)), wraps: false)
   if app.game.waiting is some(waiting) {
-    ui.label(waiting_line(waiting.call), style: Style { bold: true })
+    ui.label(wording.waiting_line(waiting.call), style: Style { bold: true })
   } else {
     ui.label(app.level().hint, style: Style { italic: true })
   }
@@ -131,14 +120,17 @@ fn show_look(game: Evening, call: Call?, palette: ColorSupport) {
     scene.draw(edit frame, game, palette, foreseen.walks)
   })
 
-  ui.styled_text(foreseen.walks.map(walk => walk_status(game.herd.fjord, walk)), wraps: false)
-  ui.label(look_line(game, call, foreseen.ending), style: Style { bold: true })
+  ui.styled_text(
+    foreseen.walks.map(walk => wording.walk_status(game.herd.fjord, walk)),
+    wraps: false,
+  )
+  ui.label(wording.look_line(game, call, foreseen.ending), style: Style { bold: true })
 }
 
 fn menu_dialog(edit app: App) {
   ui.dialog("menu", "Calling the Goats Home", width: :fixed(66), () => {
     ui.column(gap: 1, padding: (2, 1), () => {
-      ui.text(introduction)
+      ui.text(wording.introduction)
       chosen = ui.list(
         "evenings",
         levels.all.size,
@@ -249,79 +241,12 @@ fn aim_controls(edit game: Evening) {
 }
 
 fn status_line(app: App) {
-  game = app.game
   ui.row(gap: 2, () => {
     ui.label("{app.level_index + 1}. {app.level().title}", style: Style { bold: true })
     ui.spacer()
-    ui.label(
-      "Voice {gauge(game.voice, game.full_voice)} {game.voice.text().pad_start(2)}",
-      style: Style { color: :yellow },
-    )
-    ui.label("Light {gauge(game.light(), game.full_light)} {clock(game.light())}", style: Style {
-      color: :cyan,
-    })
+    ui.label(wording.voice_left(app.game), style: Style { color: :yellow })
+    ui.label(wording.light_left(app.game), style: Style { color: :cyan })
   })
-}
-
-// It only looks empty when nothing is left.
-fn gauge(left: Int, full: Int) -> Text {
-  filled = (left * gauge_columns).ceil_div(full)
-  "■".repeat(filled) + "·".repeat(gauge_columns - filled)
-}
-
-fn clock(ticks: Int) -> Text {
-  seconds = ticks.ceil_div(ticks_per_second)
-  "{seconds / 60}:{(seconds % 60).zero_pad(2)}"
-}
-
-fn goat_status(game: Evening, goat: Goat) -> Run {
-  fjord = game.herd.fjord
-  (doing, color): (Text, tui.Color) = match goat.lure() {
-    _ if fjord.at(goat.tile) is :pen => ("home", :green)
-    none => ("grazes", :usual)
-    some(arrival) if not fjord.can_walk(goat.tile, arrival.from) =>
-      ("{scene.arrow(arrival.from)} stops", :red)
-    some(arrival) if arrival.is_echo => ("{scene.arrow(arrival.from)} echo", :magenta)
-    some(arrival) => ("{scene.arrow(arrival.from)} call", :yellow)
-  }
-
-  named_status(goat.name, doing, color)
-}
-
-fn walk_status(fjord: Fjord, walk: Walk) -> Run {
-  (doing, color): (Text, tui.Color) = match walk.steps.last() {
-    none if fjord.at(walk.finish) is :pen => ("home", :green)
-    none => ("stays", :usual)
-    _ if fjord.at(walk.finish) is :pen => ("→ pen", :green)
-    some(last) => (
-      walk.steps.size.with_noun("step", "steps"),
-      if last.lure.is_echo { :magenta } else { :yellow },
-    )
-  }
-
-  named_status(walk.name, doing, color)
-}
-
-fn named_status(name: Name, doing: Str, color: tui.Color) -> Run {
-  Run { text: "{name.title} {doing}".pad_end(16), style: Style { color } }
-}
-
-fn waiting_line(call: Call) -> Text { "Drawing breath to {call.name}" }
-
-fn look_line(game: Evening, call: Call?, ending: Ending?) -> Text {
-  var parts: List<Text> = match game.waiting {
-    some(waiting) => [waiting_line(waiting.call), call?.title else "No other call"]
-    none => [call?.title else "No call"]
-  }
-
-  if call is some(tried) and game.refusal(tried) is some(refusal) { parts.push(reason(refusal)) }
-  if ending is some(end) { parts.push(tally.headline(end)) }
-  parts.join(" — ")
-}
-
-table reason(refusal: Refusal) -> Str {
-  :not_enough_voice => "not enough voice"
-  :too_soon         => "too soon"
 }
 
 fn key_line(keys: [(Str, Str)]) {
