@@ -2,8 +2,8 @@
 import colors { ColorSupport }
 import extra/term_ui as ui
 import extra/tui { Key, Run, Style }
-import ./app { App }
-import ./evening { Call, Ending, Evening, ticks_per_second }
+import ./app { App, Stage, Tally }
+import ./evening { Call, Evening, ticks_per_second }
 import ./forecast { Forecast }
 import ./grid { Compass }
 import ./levels
@@ -41,15 +41,16 @@ pub fn show(edit app: App, palette: ColorSupport) {
 
   // Play or a look is quit only by y at the question, or from the notice about the terminal's size.
   claim before ui.quit() {
-    old app.stage is :choosing | :paused
-      or (old app.stage is :playing and (old app.game).ending() is not none)
-      or (old app.is_asking_to_quit and ui.is_pressed(:char('y')) returned true)
+    old app.stage is :choosing | :paused | :tally(_)
+      or (old app.stage is :asking_to_quit(_) and ui.is_pressed(:char('y')) returned true)
       or is_too_small returned true
   }
 
   // Asking that question, waiting at it and taking it back change nothing else.
-  claim if old app.is_asking_to_quit or app.is_asking_to_quit {
-    app == App { ..old app, is_asking_to_quit: app.is_asking_to_quit }
+  claim if old app.stage is :asking_to_quit(_) or app.stage is :asking_to_quit(_) {
+    app.game == old app.game
+      and app.level_index == old app.level_index
+      and without_question(app.stage) == without_question(old app.stage)
   }
 
   ui.with_size((columns, rows) => {
@@ -66,6 +67,14 @@ pub fn show(edit app: App, palette: ColorSupport) {
   })
 }
 
+spec fn without_question(stage: Stage) -> Stage {
+  match stage {
+    :asking_to_quit(none) => :playing
+    :asking_to_quit(some(look)) => :looking(look)
+    else => stage
+  }
+}
+
 fn is_too_small(columns: Int, rows: Int) -> Bool {
   claim result == (columns < 80 or rows < 24)
 
@@ -74,29 +83,18 @@ fn is_too_small(columns: Int, rows: Int) -> Bool {
 
 fn screen(edit app: App, palette: ColorSupport) {
   status_line(app)
-  if app.stage is :looking(call) {
-    show_look(app.game, call, palette)
-  } else {
-    show_evening(app, palette)
-  }
-
-  if app.is_asking_to_quit { return quit_dialog(edit app) }
-  if app.is_under_way() and ui.is_pressed(:char('q')) {
-    app.is_asking_to_quit = true
-    return
+  match app.stage {
+    :looking(look) | :asking_to_quit(some(look)) => show_look(app.game, look.call, palette)
+    else => show_evening(app, palette)
   }
 
   match app.stage {
     :choosing => menu_dialog(edit app)
+    :playing => play_controls(edit app)
     :paused => pause_controls(edit app)
-    :looking(call) => look_controls(edit app, call)
-    :playing => {
-      if app.game.ending() is some(ending) {
-        tally_dialog(edit app, ending)
-      } else {
-        play_controls(edit app)
-      }
-    }
+    :looking(_) => look_controls(edit app)
+    :asking_to_quit(_) => quit_dialog(edit app)
+    :tally(shown) => tally_dialog(edit app, shown)
   }
 }
 
@@ -149,7 +147,7 @@ fn menu_dialog(edit app: App) {
 
 fn pause_controls(edit app: App) {
   key_line([("Paused.", ""), ("p", "go on"), ("r", "restart"), ("m", "menu"), ("q", "quit")])
-  if ui.is_pressed(:char('p')) { app.stage = :playing }
+  if ui.is_pressed(:char('p')) { app.go_on() }
   if ui.is_pressed(:char('r')) { app.start() }
   if ui.is_pressed(:char('m')) { app.choose(app.level_index) }
   if ui.is_pressed(:char('q')) { ui.quit() }
@@ -160,24 +158,24 @@ fn quit_dialog(edit app: App) {
   ui.dialog("quit", "Quit the game?", width: :fixed(30), () => {
     ui.column(padding: (2, 1), () => key_line([("y", "quit"), ("n esc", "go back")]))
     if ui.is_pressed(:char('y')) { ui.quit() }
-    if ui.is_pressed(:char('n')) or is_escape_pressed() { app.is_asking_to_quit = false }
+    if ui.is_pressed(:char('n')) or is_escape_pressed() { app.take_back_quit() }
   })
 }
 
 // This appears by itself, so it ignores the keys for rowing and calling, which may still be held.
 // So may Enter, which sends a look's call.
-fn tally_dialog(edit app: App, ending: Ending) {
+fn tally_dialog(edit app: App, shown: Tally) {
   ui.dialog("tally", "The evening's tally", width: :fixed(52), () => {
     ui.column(gap: 1, padding: (2, 1), () => {
-      ui.label(tally.headline(ending), style: Style { bold: true })
+      ui.label(tally.headline(shown.ending), style: Style { bold: true })
       ui.text(tally.goat_lines(app.game).join("\n"))
       ui.text(tally.totals(app.game).join("\n"))
       next = if app.is_last_evening() { "finish" } else { "next evening" }
       key_line([("enter", next), ("r", "again"), ("m", "menu"), ("q", "quit")])
     })
 
-    if ui.after("seen", time_to_see_tally) { app.has_seen_tally = true }
-    if app.has_seen_tally and ui.is_pressed(:enter) { app.next_evening() }
+    if ui.after("seen", time_to_see_tally) { app.let_tally_take_enter() }
+    if shown.takes_enter and ui.is_pressed(:enter) { app.next_evening() }
     if ui.is_pressed(:char('r')) { app.start() }
     if ui.is_pressed(:char('m')) { app.choose(app.level_index) }
     if ui.is_pressed(:char('q')) { ui.quit() }
@@ -194,22 +192,21 @@ fn play_controls(edit app: App) {
     ("p", "pause/restart/menu"),
     ("q", "quit"),
   ])
-  if ui.is_pressed(:char('p')) { app.stage = :paused }
-
-  edit game = app.game
-  if ui.every("tick", 1s / ticks_per_second) { game.tick() }
+  if ui.is_pressed(:char('q')) { return app.ask_to_quit() }
+  if ui.is_pressed(:char('p')) { app.pause() }
+  if ui.every("tick", 1s / ticks_per_second) { app.tick() }
   for (key, way) in rowing_keys {
-    if ui.is_pressed(key) { game.row(way) }
+    if ui.is_pressed(key) { app.row(way) }
   }
 
-  aim_controls(edit game)
-  if ui.is_pressed(:char(' ')) { game.press(:shout) }
-  if ui.is_pressed(:char('s')) { game.press(:murmur) }
+  aim_controls(edit app)
+  if ui.is_pressed(:char(' ')) { app.press(:shout) }
+  if ui.is_pressed(:char('s')) { app.press(:murmur) }
   if ui.is_pressed(:char('l')) { app.open_look() }
 }
 
 // The evening's timer isn't running here.
-fn look_controls(edit app: App, shown: Call?) {
+fn look_controls(edit app: App) {
   key_line([
     ("space", "shout"),
     ("s", "murmur"),
@@ -219,12 +216,13 @@ fn look_controls(edit app: App, shown: Call?) {
     ("esc", "go on"),
     ("q", "quit"),
   ])
-  if ui.is_pressed(:char(' ')) { app.stage = :looking(:shout) }
-  if ui.is_pressed(:char('s')) { app.stage = :looking(:murmur) }
-  if ui.is_pressed(:char('n')) { app.stage = :looking(none) }
-  aim_controls(edit app.game)
-  if ui.is_pressed(:enter) { app.close_look(shown) }
-  if is_escape_pressed() { app.stage = :playing }
+  if ui.is_pressed(:char('q')) { return app.ask_to_quit() }
+  if ui.is_pressed(:char(' ')) { app.show_call(:shout) }
+  if ui.is_pressed(:char('s')) { app.show_call(:murmur) }
+  if ui.is_pressed(:char('n')) { app.show_call(none) }
+  aim_controls(edit app)
+  if ui.is_pressed(:enter) { app.send_shown_call() }
+  if is_escape_pressed() { app.go_on() }
 }
 
 // An arrow begins with Escape and [ or O, so those pairs still arrive as one key with Alt. Neither
@@ -235,9 +233,9 @@ fn is_escape_pressed() -> Bool {
     or ui.is_pressed(:char('O'), mods: :alt)
 }
 
-fn aim_controls(edit game: Evening) {
-  if ui.is_pressed(:char('a')) { game.turn(:left) }
-  if ui.is_pressed(:char('d')) { game.turn(:right) }
+fn aim_controls(edit app: App) {
+  if ui.is_pressed(:char('a')) { app.turn(:left) }
+  if ui.is_pressed(:char('d')) { app.turn(:right) }
 }
 
 fn status_line(app: App) {

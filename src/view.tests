@@ -1,4 +1,6 @@
 // A Session runs the view with no terminal.
+import ./app { Look, play_instead }
+import ./evening { Ending }
 import ./grid { Tile }
 
 const up = "\x1b[A"
@@ -67,7 +69,7 @@ test "a and d aim, s murmurs, and r starts a paused evening again" {
 
 test "a goat at a cliff's edge is said to stop" {
   var player = Player.new()
-  player.app.game = Evening.new(evening.Level { ..levels.all[0], map: "A=\n~~\n@~" })
+  play_instead(edit player.app, evening.Level { ..levels.all[0], map: "A=\n~~\n@~" })
   player.press(" ", 5)
   expect player.screen().contains("Astrid ↓ stops")
 }
@@ -95,7 +97,7 @@ test "a screen of any size can be drawn, and q quits it, at once if it's too sma
 }
 
 fn Player.wait_for_dark(edit self) {
-  while @app.game.ending() is none { @app.game.tick() }
+  while @app.game.ending() is none { @app.tick() }
   _ = @screen()
 }
 
@@ -158,7 +160,7 @@ test "whatever is pressed, the goats that are counted home are those in the pen"
   for choice in choices.first_items(30) {
     player.press(keys[choice % keys.size])
     if player.app.stage is :playing {
-      for _ in 0..choice { player.app.game.tick() }
+      for _ in 0..choice { player.app.tick() }
     }
 
     herd = player.app.game.herd
@@ -193,7 +195,7 @@ test "a goat that follows an echo is said to" {
 
 test "the gauge and the clock show the light that looks have cost" {
   var player = Player.new()
-  for _ in 0..15 { player.app.game.look() }
+  for _ in 0..15 { player.press("l{escape}") }
   expect player.screen().contains("Light ■■■■■■······ 1:15")
 }
 
@@ -202,7 +204,7 @@ fn Player.last_lines(edit self, count: Size) -> List<Text> {
 }
 
 fn Player.wait_until(edit self, tick: Int) {
-  for _ in @app.game.now..tick { @app.game.tick() }
+  for _ in @app.game.now..tick { @app.tick() }
   _ = @screen()
 }
 
@@ -228,7 +230,7 @@ test "a look costs five seconds at once, and nothing that's tried in it costs mo
   player.press("l")
   expect player.screen().contains(" 27  Light ■■■■■■■■■■■■ 2:25")
   player.press("s nlprm{up}{left}ddaa", 30)
-  expect player.app.game == paid and player.app.stage == :looking(none)
+  expect player.app.game == paid and player.app.stage == :looking(Look { call: none })
 }
 
 test "Enter sends what's shown, at the moment that time stopped, and play goes on" {
@@ -263,7 +265,7 @@ test "Escape goes on without a call, and the aim stays turned" {
 test "each look opens showing a shout" {
   var player = Player.new()
   player.press("ln\rl")
-  expect player.app.stage == :looking(:shout) and player.app.game.looks == 2
+  expect player.app.stage == :looking(Look { call: :shout }) and player.app.game.looks == 2
 }
 
 test "a call that's too soon isn't sent by Enter, then or later" {
@@ -420,7 +422,7 @@ test "a look says when there isn't enough voice, even if it's too soon as well" 
 test "a look gives both a refusal and an ending, with nothing cut off" {
   var player = Player.at_menu()
   player.press("{down.repeat(4)}\r")
-  player.app.game = Evening.new(evening.Level { ..levels.all[4], voice: 3 })
+  play_instead(edit player.app, evening.Level { ..levels.all[4], voice: 3 })
   player.press(" l")
   expect player.look_lines()[1] == "Shout — not enough voice — Your voice is gone"
   expect player.look_lines()[0].contains("Eira") and not player.screen().contains("…")
@@ -746,7 +748,7 @@ test "after any three keys, the screen says which call is waiting, and never tha
 
 test "a look's longest line, with a waiting call, a refusal and an ending, isn't cut off" {
   var player = Player.new()
-  player.app.game = Evening.new(evening.Level { ..levels.all[0], voice: 2 })
+  play_instead(edit player.app, evening.Level { ..levels.all[0], voice: 2 })
   player.press("s", 10)
   player.press("sl")
   expect player.hint() == "Drawing breath to murmur — Shout — not enough voice — Your voice is gone"
@@ -788,7 +790,7 @@ fn Player.reach(edit self, ending: Ending) {
     :voiceless => ("@\n~\nA", 1)
   }
 
-  @app.game = Evening.new(evening.Level { ..levels.all[0], map, voice, daylight_seconds: 1 })
+  play_instead(edit @app, evening.Level { ..levels.all[0], map, voice, daylight_seconds: 1 })
   @press("s")
   while @app.game.ending() is none { @press("", 1) }
   expect @app.game.ending() == ending
