@@ -32,6 +32,12 @@ pub type App {
     :tally(tally) => @game.ending() == some(tally.ending)
     else => @game.ending() is none
   }
+  // Within an evening, only a tick or opening a look can affect the goats, the time or the light.
+  claim every method except [choose, start, next_evening, tick, open_look] {
+    @game.herd == old @game.herd
+      and @game.now == old @game.now
+      and @game.dark_at == old @game.dark_at
+  }
   // The question never comes up by itself.
   claim every method except [ask_to_quit] {
     @stage is not :asking_to_quit(_) or @stage == old @stage

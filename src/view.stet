@@ -1,11 +1,11 @@
-// What the screen shows, and what each key does.
+// Lays out each screen. controls.stet has its keys, and wording.stet and tally.stet its words.
 import colors { ColorSupport }
 import extra/term_ui as ui
-import extra/tui { Key, Run, Style }
+import extra/tui { Run, Style }
 import ./app { App, Stage, Tally }
-import ./evening { Call, Evening, ticks_per_second }
+import ./controls { Legend }
+import ./evening { Call, Evening }
 import ./forecast { Forecast }
-import ./grid { Compass }
 import ./levels
 import ./scene
 import ./tally
@@ -14,16 +14,6 @@ import ./wording
 // The map has one line above it and three below.
 const screen_columns = 2 * levels.map_width
 const screen_rows = levels.map_height + 4
-
-// The tally ignores Enter for this long.
-const time_to_see_tally = 1s
-
-const rowing_keys: List<(Key, Compass)> = [
-  (:up, :north),
-  (:right, :east),
-  (:down, :south),
-  (:left, :west),
-]
 
 // This runs again after every key or timer, so it changes the state only inside a handler.
 pub fn show(edit app: App, palette: ColorSupport) {
@@ -56,10 +46,8 @@ pub fn show(edit app: App, palette: ColorSupport) {
   ui.with_size((columns, rows) => {
     if is_too_small(columns, rows) {
       // The evening's timer isn't running here, so no daylight is lost.
-      ui.text(
-        "The fjord needs a terminal of {screen_columns} by {screen_rows}, and this one is {columns} by {rows}. Make it larger, or press q to quit."
-      )
-      if ui.is_pressed(:char('q')) { ui.quit() }
+      ui.text(wording.too_small_notice((screen_columns, screen_rows), (columns, rows)))
+      controls.quit_at_q()
     } else {
       margin = ((columns - screen_columns) / 2, (rows - screen_rows) / 2)
       ui.column(padding: margin, () => screen(edit app, palette))
@@ -90,9 +78,18 @@ fn screen(edit app: App, palette: ColorSupport) {
 
   match app.stage {
     :choosing => menu_dialog(edit app)
-    :playing => play_controls(edit app)
-    :paused => pause_controls(edit app)
-    :looking(_) => look_controls(edit app)
+    :playing => {
+      key_line(controls.play_legend)
+      controls.in_play(edit app)
+    }
+    :paused => {
+      key_line(controls.pause_legend)
+      controls.in_pause(edit app)
+    }
+    :looking(_) => {
+      key_line(controls.look_legend)
+      controls.in_look(edit app)
+    }
     :asking_to_quit(_) => quit_dialog(edit app)
     :tally(shown) => tally_dialog(edit app, shown)
   }
@@ -137,105 +134,31 @@ fn menu_dialog(edit app: App) {
         i => ui.label(" {i + 1}. {levels.all[i].title}"),
       )
       if chosen != app.level_index { app.choose(chosen) }
-      key_line([("↑↓", "choose an evening"), ("enter", "push off"), ("q", "quit")])
+      key_line(controls.menu_legend)
     })
 
-    if ui.is_pressed(:enter) { app.start() }
-    if ui.is_pressed(:char('q')) { ui.quit() }
+    controls.at_menu(edit app)
   })
 }
 
-fn pause_controls(edit app: App) {
-  key_line([("Paused.", ""), ("p", "go on"), ("r", "restart"), ("m", "menu"), ("q", "quit")])
-  if ui.is_pressed(:char('p')) { app.go_on() }
-  if ui.is_pressed(:char('r')) { app.start() }
-  if ui.is_pressed(:char('m')) { app.choose(app.level_index) }
-  if ui.is_pressed(:char('q')) { ui.quit() }
-}
-
-// The evening's timer isn't running here.
 fn quit_dialog(edit app: App) {
   ui.dialog("quit", "Quit the game?", width: :fixed(30), () => {
-    ui.column(padding: (2, 1), () => key_line([("y", "quit"), ("n esc", "go back")]))
-    if ui.is_pressed(:char('y')) { ui.quit() }
-    if ui.is_pressed(:char('n')) or is_escape_pressed() { app.take_back_quit() }
+    ui.column(padding: (2, 1), () => key_line(controls.question_legend))
+    controls.at_question(edit app)
   })
 }
 
-// This appears by itself, so it ignores the keys for rowing and calling, which may still be held.
-// So may Enter, which sends a look's call.
 fn tally_dialog(edit app: App, shown: Tally) {
   ui.dialog("tally", "The evening's tally", width: :fixed(52), () => {
     ui.column(gap: 1, padding: (2, 1), () => {
       ui.label(tally.headline(shown.ending), style: Style { bold: true })
       ui.text(tally.goat_lines(app.game).join("\n"))
       ui.text(tally.totals(app.game).join("\n"))
-      next = if app.is_last_evening() { "finish" } else { "next evening" }
-      key_line([("enter", next), ("r", "again"), ("m", "menu"), ("q", "quit")])
+      key_line(controls.tally_legend(app))
     })
 
-    if ui.after("seen", time_to_see_tally) { app.let_tally_take_enter() }
-    if shown.takes_enter and ui.is_pressed(:enter) { app.next_evening() }
-    if ui.is_pressed(:char('r')) { app.start() }
-    if ui.is_pressed(:char('m')) { app.choose(app.level_index) }
-    if ui.is_pressed(:char('q')) { ui.quit() }
+    controls.at_tally(edit app, shown)
   })
-}
-
-fn play_controls(edit app: App) {
-  key_line([
-    ("←↑↓→", "row"),
-    ("a d", "aim"),
-    ("l", "look"),
-    ("space", "shout"),
-    ("s", "murmur"),
-    ("p", "pause/restart/menu"),
-    ("q", "quit"),
-  ])
-  if ui.is_pressed(:char('q')) { return app.ask_to_quit() }
-  if ui.is_pressed(:char('p')) { app.pause() }
-  if ui.every("tick", 1s / ticks_per_second) { app.tick() }
-  for (key, way) in rowing_keys {
-    if ui.is_pressed(key) { app.row(way) }
-  }
-
-  aim_controls(edit app)
-  if ui.is_pressed(:char(' ')) { app.press(:shout) }
-  if ui.is_pressed(:char('s')) { app.press(:murmur) }
-  if ui.is_pressed(:char('l')) { app.open_look() }
-}
-
-// The evening's timer isn't running here.
-fn look_controls(edit app: App) {
-  key_line([
-    ("space", "shout"),
-    ("s", "murmur"),
-    ("n", "no call"),
-    ("a d", "aim"),
-    ("enter", "send"),
-    ("esc", "go on"),
-    ("q", "quit"),
-  ])
-  if ui.is_pressed(:char('q')) { return app.ask_to_quit() }
-  if ui.is_pressed(:char(' ')) { app.show_call(:shout) }
-  if ui.is_pressed(:char('s')) { app.show_call(:murmur) }
-  if ui.is_pressed(:char('n')) { app.show_call(none) }
-  aim_controls(edit app)
-  if ui.is_pressed(:enter) { app.send_shown_call() }
-  if is_escape_pressed() { app.go_on() }
-}
-
-// An arrow begins with Escape and [ or O, so those pairs still arrive as one key with Alt. Neither
-// second key does anything in this game.
-fn is_escape_pressed() -> Bool {
-  ui.is_pressed(:escape)
-    or ui.is_pressed(:char('['), mods: :alt)
-    or ui.is_pressed(:char('O'), mods: :alt)
-}
-
-fn aim_controls(edit app: App) {
-  if ui.is_pressed(:char('a')) { app.turn(:left) }
-  if ui.is_pressed(:char('d')) { app.turn(:right) }
 }
 
 fn status_line(app: App) {
@@ -247,9 +170,9 @@ fn status_line(app: App) {
   })
 }
 
-fn key_line(keys: [(Str, Str)]) {
+fn key_line(legend: Legend) {
   var runs = List<Run>()
-  for (key, action) in keys {
+  for (key, action) in legend {
     runs.push(Run { text: key, style: Style { bold: true } })
     runs.push(Run { text: " {action}  ", style: Style { dim: true } })
   }

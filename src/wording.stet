@@ -1,4 +1,5 @@
-// The words of the menu, and of the lines above and below the map. tally.stet has the tally's.
+// The words of the menu, the notice about the terminal's size, and the lines above and below the
+// map. tally.stet has the tally's.
 import extra/tui { Run, Style }
 import ./evening { Call, Ending, Evening, Refusal, ticks_per_second }
 import ./fjord { Fjord }
@@ -16,6 +17,10 @@ pub const introduction = """
 
   A shout costs 3 voice and carries far. A murmur costs 1. Press l to stop time and look at where a call would lead the goats, which costs five seconds of light.
   """
+
+pub fn too_small_notice(needed: (Int, Int), actual: (Int, Int)) -> Text {
+  "The fjord needs a terminal of {needed.0} by {needed.1}, and this one is {actual.0} by {actual.1}. Make it larger, or press q to quit."
+}
 
 pub fn voice_left(game: Evening) -> Text {
   "Voice {gauge(game.voice, game.full_voice)} {game.voice.text().pad_start(2)}"
