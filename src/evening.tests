@@ -1,4 +1,5 @@
 import ./faces { Vector, center_of }
+import ./helpers { aim_at, evening_on, wait, wait_for_ending }
 
 const shore = """
   ...A...
@@ -19,20 +20,12 @@ const wall = """
   @~~~~~~~~
   """
 
-fn evening_on(map: Str, voice: Size = 10) -> Evening {
-  Evening.new(Level { title: "", hint: "", voice, daylight_seconds: 20, map })
-}
-
-fn Evening.wait(edit self, ticks: Int) {
-  for _ in 0..ticks { @tick() }
-}
-
 test "a goat hears nothing until the call has traveled to it" {
   var evening = evening_on(shore)
   evening.call(:shout)
-  evening.wait(7)
+  wait(edit evening, 7)
   expect evening.herd.goats[0].lure() is none
-  evening.wait(1)
+  wait(edit evening, 1)
   expect evening.herd.goats[0].lure()?.from == :south
 }
 
@@ -54,12 +47,12 @@ fn open_sea(way: Compass, distance: Int) -> Evening {
 test "in the open, every ray of a shout dies away at 60 tiles, and of a murmur at 25" {
   (call, tiles) = each((Call.shout, 60), (Call.murmur, 25))
   var evening = open_sea(:north, 62)
-  for _ in 0..each(0..24) { evening.turn(:right) }
+  aim_at(edit evening, 15 * each(0..24))
   evening.call(call)
   sent = evening.rays.size
 
   // Sound travels half a tile in a tick.
-  evening.wait(2 * tiles - 1)
+  wait(edit evening, 2 * tiles - 1)
   expect evening.rays.size == sent
   for ray in evening.rays {
     flown = tiles_between(center_of(evening.boat), ray.position)
@@ -79,7 +72,7 @@ test "a goat hears a call from as far as it carries, and no farther" {
   way = each(Compass.north, Compass.east, Compass.south, Compass.west)
   distance = tiles + each(-1..=1)
   var evening = open_sea(way, distance)
-  while evening.aim != 45 * Int(way) { evening.turn(:right) }
+  aim_at(edit evening, 45 * Int(way))
   evening.call(call)
   while not evening.rays.is_empty() { evening.tick() }
 
@@ -90,7 +83,7 @@ test "a goat hears a call from as far as it carries, and no farther" {
 test "a call brings a goat home, and that ends the evening" {
   var evening = evening_on(shore)
   evening.call(:shout)
-  evening.wait(100)
+  wait(edit evening, 100)
   expect evening.ending() == :all_home and evening.now == 30 and evening.voice == 7
 }
 
@@ -98,46 +91,46 @@ test "an echo leads a goat away from the boat" {
   var evening = evening_on(wall)
   evening.turn(:right)
   evening.call(:shout)
-  evening.wait(100)
+  wait(edit evening, 100)
   expect evening.ending() == :all_home and evening.herd.goats[0].lure()?.is_echo == true
 }
 
 test "a call that also hits the goat directly drowns its own echo" {
   var evening = evening_on(wall)
-  for _ in 0..2 { evening.turn(:right) }
+  aim_at(edit evening, 30)
   evening.call(:shout)
-  evening.wait(60)
+  wait(edit evening, 60)
   expect evening.herd.goats[0].tile == Tile { x: 2, y: 4 }
 }
 
 test "a rock keeps a call from a goat" {
   var evening = evening_on("..A..\n..#..\n=~~~~\n~~@~~")
   evening.call(:shout)
-  evening.wait(100)
+  wait(edit evening, 100)
   expect evening.herd.goats[0].tile == Tile { x: 2, y: 0 }
 }
 
 test "it gets dark" {
-  var evening = evening_on(shore)
-  evening.wait(499)
+  var evening = evening_on(shore, daylight_seconds: 20)
+  wait(edit evening, 499)
   expect evening.ending() is none
-  evening.wait(1)
+  wait(edit evening, 1)
   evening.call(:shout)
   expect evening.ending() == :dark and evening.voice == 10
 }
 
 test "each look brings the dark five seconds sooner" {
   looks = each(0..=3)
-  var evening = evening_on(shore)
+  var evening = evening_on(shore, daylight_seconds: 20)
   for _ in 0..looks { evening.look() }
-  while evening.ending() is none { evening.tick() }
+  wait_for_ending(edit evening)
   expect evening.ending() == :dark and evening.now == 500 - 125 * looks and evening.looks == looks
 }
 
 test "a look needs more than five seconds of light" {
   (ticks, looks, light) = each((374, 1, 1), (375, 0, 125), (500, 0, 0))
-  var evening = evening_on(shore)
-  evening.wait(ticks)
+  var evening = evening_on(shore, daylight_seconds: 20)
+  wait(edit evening, ticks)
   evening.look()
   expect evening.looks == looks and evening.light() == light
 }
@@ -145,36 +138,36 @@ test "a look needs more than five seconds of light" {
 test "there's no looking once the goats are home" {
   var evening = evening_on(shore)
   evening.call(:shout)
-  evening.wait(30)
+  wait(edit evening, 30)
   evening.look()
   expect evening.ending() == :all_home and evening.looks == 0
 }
 
 test "a call needs a breath, and enough voice" {
   var evening = evening_on(wall, voice: 5)
-  for _ in 0..6 { evening.turn(:left) }
+  aim_at(edit evening, 270)
   evening.call(:shout)
-  evening.wait(14)
+  wait(edit evening, 14)
   evening.call(:murmur)
-  evening.wait(1)
+  wait(edit evening, 1)
   evening.call(:shout)
   expect evening.calls == [:shout]
   evening.call(:murmur)
   expect evening.voice == 1 and evening.aim == 270
 }
 
-// This one has just shouted due west, where there's nothing to hear it.
-fn out_of_breath(voice: Size = 10) -> Evening {
+// The shout went due west, where there's nothing to hear it, and no call is waiting.
+fn just_shouted(voice: Size = 10) -> Evening {
   var evening = evening_on(shore, voice)
-  for _ in 0..6 { evening.turn(:left) }
+  aim_at(edit evening, 270)
   evening.press(:shout)
   evening
 }
 
 test "a press is ignored for 0.2 seconds after a call, waits until 0.6, and then goes at once" {
   ticks = each(0..=17)
-  var evening = out_of_breath()
-  evening.wait(ticks)
+  var evening = just_shouted()
+  wait(edit evening, ticks)
   evening.press(:murmur)
   while evening.now < 40 {
     is_sent = ticks >= 5 and evening.now >= 15
@@ -186,7 +179,7 @@ test "a press is ignored for 0.2 seconds after a call, waits until 0.6, and then
 
 test "a waiting call goes just as if its key were pressed when it's due" {
   (call, row_at) = (each(Call.all), each(5..15))
-  var early = out_of_breath(), on_time = out_of_breath()
+  var early = just_shouted(), on_time = just_shouted()
   for tick in 0..15 {
     if tick == 5 { early.press(call) }
     if tick == row_at {
@@ -206,17 +199,17 @@ test "a waiting call goes just as if its key were pressed when it's due" {
 
 test "a later press takes a waiting call's place, if there's voice for it" {
   (voice, sent) = each((6, Call.shout), (5, Call.murmur))
-  var evening = out_of_breath(Size(voice))
-  evening.wait(5)
+  var evening = just_shouted(Size(voice))
+  wait(edit evening, 5)
   evening.press(:murmur)
   evening.press(:shout)
-  evening.wait(60)
+  wait(edit evening, 60)
   expect evening.calls == [:shout, sent]
 }
 
 test "all isn't still while a call waits" {
-  var evening = out_of_breath()
-  evening.wait(12)
+  var evening = just_shouted()
+  wait(edit evening, 12)
   expect evening.is_still()
   evening.press(:shout)
   expect not evening.is_still()
@@ -227,12 +220,12 @@ test "a waiting call is dropped if the last goat comes home before it's due, or 
   second_at = each(15, 16)
   var evening = evening_on(shore)
   evening.press(:shout)
-  evening.wait(second_at)
+  wait(edit evening, second_at)
   evening.press(:shout)
-  evening.wait(5)
+  wait(edit evening, 5)
   evening.press(:shout)
   expect evening.waiting?.call == :shout
-  evening.wait(20)
+  wait(edit evening, 20)
   evening.press(:shout)
   expect evening.ending() == :all_home and evening.now == 30 and evening.waiting is none
   expect evening.calls.size == 2 and evening.voice == 4
@@ -250,16 +243,16 @@ test "a call can be sent with just the voice that it costs, but not with less" {
 test "the last of the voice can still bring a goat home" {
   var evening = evening_on(shore, voice: 1)
   evening.call(:murmur)
-  evening.wait(100)
+  wait(edit evening, 100)
   expect evening.ending() == :all_home
 }
 
 test "with no voice, the evening ends once everything is still" {
   var evening = evening_on(shore, voice: 1)
-  for _ in 0..6 { evening.turn(:left) }
+  aim_at(edit evening, 270)
   evening.call(:murmur)
   expect evening.ending() is none
-  evening.wait(20)
+  wait(edit evening, 20)
   expect evening.ending() == :voiceless
 }
 
@@ -279,8 +272,8 @@ test "rowing takes time, and stops at the shore, a rock or the edge of the map" 
 test "a goat that's walled in by four rocks hears nothing" {
   sea = "~".repeat(14)
   var evening = evening_on("@{sea}~\n" + "~{sea}~\n".repeat(27) + "{sea}~#~\n{sea}#A#\n{sea}~#~")
-  while evening.aim != 165 { evening.turn(:right) }
+  aim_at(edit evening, 165)
   evening.call(:shout)
-  evening.wait(70)
+  wait(edit evening, 70)
   expect evening.herd.goats[0].lure() is none
 }

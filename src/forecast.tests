@@ -1,20 +1,7 @@
 import ./evening { Level }
 import ./grid { Compass }
-import ./levels
-
-fn Evening.aim_at(edit self, aim: Int) {
-  while @aim != aim { @turn(:right) }
-}
-
-fn Evening.wait_until(edit self, tick: Int) {
-  for _ in @now..tick { @tick() }
-}
-
-fn aimed(level: Int, aim: Int) -> Evening {
-  var game = Evening.new(levels.all[level])
-  game.aim_at(aim)
-  game
-}
+import ./helpers { aim_at, aimed, evening_on, wait, wait_until }
+import ./levels { answering_wall, home_water }
 
 // Each goat's steps, with an e after those that an echo leads.
 fn routes(forecast: Forecast) -> List<Text> {
@@ -30,41 +17,41 @@ const clover_down = "28,7 27,8 26,9 25,10 24,11"
 const clover_down_and_back = "28,7 27,8 26,9 25,10 24,11 25,10e 26,9e"
 
 test "a shout's echo leads off a goat that a murmur leaves alone" {
-  game = aimed(0, 0)
+  game = aimed(home_water, 0)
   expect routes(Forecast(game, :shout)) == [astrid_home, "11,7e 11,6e 11,5e 11,4e 11,3e", ""]
   expect routes(Forecast(game, :murmur)) == [astrid_home, "", ""]
 }
 
 test "a goat comes toward a shout, and then goes back along its echo" {
-  game = aimed(0, 45)
+  game = aimed(home_water, 45)
   expect routes(Forecast(game, :shout)) == ["", "", clover_down_and_back]
   expect routes(Forecast(game, :murmur)) == ["", "", clover_down]
   expect routes(Forecast(game, none)) == ["", "", ""]
 }
 
 test "echoes alone lead goats up to the wall" {
-  expect routes(Forecast(aimed(1, 15), :shout))
+  expect routes(Forecast(aimed(answering_wall, 15), :shout))
     == ["19,10e 19,9e 19,8e 19,7e 19,6e", "", "24,9e 23,8e 22,7e 21,6e 20,5e"]
 }
 
 test "a call that's in the air counts, and one that's too soon doesn't" {
-  var game = aimed(0, 45)
+  var game = aimed(home_water, 45)
   game.call(:shout)
-  game.wait_until(10)
+  wait_until(edit game, 10)
   expect routes(Forecast(game, :shout)) == ["", "", clover_down_and_back]
 }
 
 test "what a goat remembers counts, and the steps that it has taken don't" {
-  var game = aimed(0, 45)
+  var game = aimed(home_water, 45)
   game.call(:shout)
-  game.wait_until(60)
+  wait_until(edit game, 60)
   expect routes(Forecast(game, :shout))[2] == "25,10 24,11 23,12 22,13 23,12e 24,11e 25,10e"
   expect routes(Forecast(game, none))[2] == "25,10 24,11 25,10e 26,9e"
 }
 
 test "it stops at nightfall, and doesn't look past the time when all is still" {
-  var game = aimed(0, 45)
-  game.wait_until(142 * 25)
+  var game = aimed(home_water, 45)
+  wait_until(edit game, 142 * 25)
   game.look()
   expect routes(Forecast(game, :shout)) == ["", "", "28,7 27,8 26,9"]
   expect Forecast(game, :shout).ending == :dark and Forecast(game, none).ending is none
@@ -72,14 +59,14 @@ test "it stops at nightfall, and doesn't look past the time when all is still" {
 
 // Calls due south, as fast as they can be sent, and then aims at Clover at 12 seconds.
 fn after_calls(calls: [Call]) -> Evening {
-  var game = aimed(0, 180)
+  var game = aimed(home_water, 180)
   for i, call in calls {
-    game.wait_until(15 * i)
+    wait_until(edit game, 15 * i)
     game.call(call)
   }
 
-  game.wait_until(300)
-  game.aim_at(45)
+  wait_until(edit game, 300)
+  aim_at(edit game, 45)
   game
 }
 
@@ -97,31 +84,31 @@ test "a call that there's too little voice for leads nobody" {
 }
 
 test "it foresees a win" {
-  game = Evening.new(Level { ..levels.all[0], map: "A\n=\n@" })
+  game = evening_on("A\n=\n@")
   expect routes(Forecast(game, :murmur)) == ["0,1"] and Forecast(game, :murmur).ending == :all_home
 }
 
 // A shout due south has left the map, and another waits, with the aim on Clover.
-fn drawing_breath() -> Evening {
-  var game = aimed(0, 180)
+fn shout_waiting_in_still_air() -> Evening {
+  var game = aimed(home_water, 180)
   game.call(:shout)
-  game.wait_until(12)
+  wait_until(edit game, 12)
   game.press(:shout)
-  game.aim_at(45)
+  aim_at(edit game, 45)
   game
 }
 
 test "a waiting call counts, though all else is still, and one that's tried is too soon" {
-  game = drawing_breath()
+  game = shout_waiting_in_still_air()
   expect game.rays.is_empty()
   expect routes(Forecast(game, each(none, Call.murmur))) == ["", "", clover_down_and_back]
 }
 
 test "it foresees a nightfall that the look's cost brings before a waiting call" {
-  var game = aimed(0, 180)
-  game.wait_until(145 * 25 - 14)
+  var game = aimed(home_water, 180)
+  wait_until(edit game, 145 * 25 - 14)
   game.call(:shout)
-  game.wait_until(145 * 25 - 2)
+  wait_until(edit game, 145 * 25 - 2)
   game.press(:shout)
   game.look()
   expect game.waiting is not none and Forecast(game, none).ending == :dark
@@ -130,21 +117,21 @@ test "it foresees a nightfall that the look's cost brings before a waiting call"
 // The oars may be ready before the call is due, just as it is, or after.
 test "fixing a waiting call changes nothing if no more keys are pressed" {
   (first_stroke_at, look_at) = (each(8..=12), each(13, 14))
-  var game = aimed(0, 180)
+  var game = aimed(home_water, 180)
   game.call(:shout)
-  game.wait_until(first_stroke_at)
+  wait_until(edit game, first_stroke_at)
   game.press(:shout)
   game.row(:east)
-  game.wait_until(look_at)
+  wait_until(edit game, look_at)
   game.row(:north)
   var fixed = after_call(game, none)
-  game.wait_until(15)
-  fixed.wait_until(15)
+  wait_until(edit game, 15)
+  wait_until(edit fixed, 15)
   expect fixed == game and game.calls.size == 2
 }
 
 test "a fixed call follows the aim again once it's replaced, or there's another look" {
-  var game = drawing_breath()
+  var game = shout_waiting_in_still_air()
   var fixed = after_call(game, none)
   if each(true, false) {
     game.look()
@@ -158,12 +145,12 @@ test "a fixed call follows the aim again once it's replaced, or there's another 
 
 // At tick 90, Clover follows the first shout's echo into the second shout.
 test "a step is led by what the goat had heard before it, and not by what it steps into" {
-  var game = aimed(0, 15)
+  var game = aimed(home_water, 15)
   game.call(:shout)
-  game.wait_until(59)
+  wait_until(edit game, 59)
   steps = Forecast(game, :shout).walks[2].steps
   game.call(:shout)
-  game.wait_until(90)
+  wait_until(edit game, 90)
   clover = game.herd.goats[2]
   expect clover.lure()?.is_echo == false
   expect steps.first_where(step => step.to == clover.tile)?.lure.is_echo == true
@@ -188,7 +175,8 @@ fn watch(edit game: Evening, ticks: Int) -> List<List<Step>> {
   seen
 }
 
-data Move { aim: u8, call: Call?, wait: u8 }
+// An aim, a call along it if there is one, and the ticks that pass after that.
+data EarlierCall { aim: u8, call: Call?, ticks: u8 }
 
 // The voice and the light are short, so that either may run out. Nothing is left in the air or in
 // a goat's mind after eight seconds.
@@ -196,7 +184,7 @@ test "whatever came before, the goats take the steps that were shown, and a show
   level: u8,
   voice: u8,
   seconds: u8,
-  moves: [Move; 2],
+  earlier_calls: [EarlierCall; 2],
   aim: u8,
   call: Call?,
 ) {
@@ -206,14 +194,14 @@ test "whatever came before, the goats take the steps that were shown, and a show
     daylight_seconds: 10 + seconds % 12,
   })
 
-  for move in moves {
-    game.aim_at(inland(move.aim))
-    if move.call is some(sent) { game.call(sent) }
-    game.wait_until(game.now + move.wait % 60)
+  for earlier in earlier_calls {
+    aim_at(edit game, inland(earlier.aim))
+    if earlier.call is some(sent) { game.call(sent) }
+    wait(edit game, earlier.ticks % 60)
   }
 
   game.look()
-  game.aim_at(inland(aim))
+  aim_at(edit game, inland(aim))
   shown = Forecast(game, call)
   if call is some(sent) { game.call(sent) }
   expect shown.walks.map(walk => walk.steps) == watch(edit game, 200)
@@ -225,17 +213,17 @@ test "a look at a waiting call comes true, however the player rows and aims befo
   level: u8,
   calls: [Call; 2],
   aims: [u8; 2],
-  wait: u8,
+  ticks: u8,
   stroke: Compass?,
   shown_call: Call?,
 ) {
-  var game = aimed(level % levels.all.size, inland(aims[0]))
+  var game = aimed(levels.all[level % levels.all.size], inland(aims[0]))
   game.press(calls[0])
-  game.wait_until(5 + wait % 10)
+  wait_until(edit game, 5 + ticks % 10)
   game.press(calls[1])
   if stroke is some(way) { game.row(way) }
   game.look()
-  game.aim_at(inland(aims[1]))
+  aim_at(edit game, inland(aims[1]))
   shown = Forecast(game, shown_call)
   game = after_call(game, shown_call)
   expect shown.walks.map(walk => walk.steps) == watch(edit game, 215)

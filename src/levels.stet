@@ -7,7 +7,7 @@ pub const map_height = 20
 
 pub const all: List<Level> = [home_water, answering_wall, ravine, two_shores, hidden_pasture]
 
-const home_water = Level {
+pub const home_water = Level {
   title: "Home Water",
   hint: "Goats walk toward your voice. Put the pen between you and a goat, and call.",
   voice: 30,
@@ -36,7 +36,7 @@ const home_water = Level {
     """,
 }
 
-const answering_wall = Level {
+pub const answering_wall = Level {
   title: "The Answering Wall",
   hint: "Aim past a goat, at the wall behind it, and the echo will lead it uphill.",
   voice: 30,
@@ -65,7 +65,7 @@ const answering_wall = Level {
     """,
 }
 
-const ravine = Level {
+pub const ravine = Level {
   title: "Round the Ravine",
   hint: "Up by the back wall, across by the slanted face, and down by your own voice.",
   voice: 48,
@@ -94,7 +94,7 @@ const ravine = Level {
     """,
 }
 
-const two_shores = Level {
+pub const two_shores = Level {
   title: "Two Shores",
   hint: "An echo carries across the water. A murmur moves one goat and spares the rest.",
   voice: 60,
@@ -123,7 +123,7 @@ const two_shores = Level {
     """,
 }
 
-const hidden_pasture = Level {
+pub const hidden_pasture = Level {
   title: "The Hidden Pasture",
   hint: "No call gets through the ridge. Send it round by the faces at either end.",
   voice: 90,

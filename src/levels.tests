@@ -3,12 +3,13 @@ import ./faces { Vector }
 import ./fjord { Fjord }
 import ./goat { Arrival, Goat, Name }
 import ./grid { Compass, Tile }
+import ./helpers { aim_at, aimed, wait, wait_for_ending, wait_until }
 import ./sound
 
 // Row to this column and row, aim this way, and call.
-type Move = (Int, Int, Int, Call)
+pub type PlannedCall = (Int, Int, Int, Call)
 
-const solutions: List<List<Move>> = [
+const solutions: List<List<PlannedCall>> = [
   [(31, 19, 315, :shout), (16, 17, 45, :shout), (22, 17, 15, :murmur)],
   [(15, 14, 15, :shout), (31, 16, 330, :shout)],
   [
@@ -44,30 +45,27 @@ const solutions: List<List<Move>> = [
 ]
 
 // Plays at a person's pace, with three seconds to think.
-fn Evening.send(edit self, move: Move) {
-  (x, y, aim, call) = move
-  while @boat != Tile { x, y } and @ending() is none {
-    @row(
-      if @boat.x != x { Compass.nearest(x - @boat.x, 0) } else { Compass.nearest(0, y - @boat.y) }
-    )
-    for _ in 0..3 { @tick() }
+pub fn row_and_call(edit game: Evening, planned: PlannedCall) {
+  (x, y, aim, call) = planned
+  while game.boat != Tile { x, y } and game.ending() is none {
+    (dx, dy) = (x - game.boat.x, y - game.boat.y)
+    game.row(if dx != 0 { Compass.nearest(dx, 0) } else { Compass.nearest(0, dy) })
+    wait(edit game, 3)
   }
 
-  while @aim != aim { @turn(:right) }
-  for _ in 0..75 { @tick() }
-  @call(call)
-}
-
-// This also waits for the goats to settle.
-fn Evening.play(edit self, move: Move) {
-  @send(move)
-  while @ending() is none and (@herd.is_stirring() or not @rays.is_empty()) { @tick() }
+  aim_at(edit game, aim)
+  wait(edit game, 75)
+  game.call(call)
 }
 
 test "every evening can be won with half of its voice and daylight" {
   index = each(0..all.size)
   var game = Evening.new(all[index])
-  for move in solutions[index] { game.play(move) }
+  for planned in solutions[index] {
+    row_and_call(edit game, planned)
+    while game.ending() is none and not game.is_still() { game.tick() }
+  }
+
   expect game.ending() == :all_home
   expect 2 * game.voice >= game.full_voice and 2 * game.now <= game.dark_at
 }
@@ -82,14 +80,13 @@ test "every map is the size of the screen, and no goat on it is left out" {
 test "no goat moves in an evening without a call" {
   var game = Evening.new(all[each(0..all.size)])
   goats = game.herd.goats
-  while game.ending() is none { game.tick() }
+  wait_for_ending(edit game)
   expect game.ending() == :dark and game.herd.goats == goats
 }
 
 // Shouts at these ticks, from where the boat starts, and stops at the tick `until`.
 fn shouts(level: Level, aim: Int, ticks: [Int], until: Int = 300) -> Evening {
-  var game = Evening.new(level)
-  while game.aim != aim { game.turn(:right) }
+  var game = aimed(level, aim)
   for tick in 0..until {
     if ticks.has(tick) { game.call(:shout) }
     game.tick()
@@ -131,7 +128,7 @@ test "a goat hears a shout that it steps straight into" {
 test "a goat hears a murmur that it steps into" {
   var game = shouts(home_water, 0, [0], until: 28)
   game.call(:murmur)
-  while game.now < 45 { game.tick() }
+  wait_until(edit game, 45)
   murmur = Arrival { from: :south, strength: 33, is_echo: false, tick: 45 }
   expect game.goat(:astrid).memory.has(murmur)
 }
@@ -172,8 +169,8 @@ test "a goat hears an echo that comes out of a corner" {
   (x, y, name, from, strength) =
     each((4, 9, Name.bruse, Compass.west, 46), (1, 6, Name.astrid, Compass.northwest, 53))
   var game = Evening.new(two_shores)
-  game.send((x, y, 15, :shout))
-  for _ in 0..80 { game.tick() }
+  row_and_call(edit game, (x, y, 15, :shout))
+  wait(edit game, 80)
   lure = game.goat(name).lure()
   expect lure?.from == from and lure?.strength == strength
 }

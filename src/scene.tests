@@ -1,6 +1,6 @@
 import colors { ColorSupport }
-import ./evening { Level }
 import ./forecast { Forecast }
+import ./helpers { aim_at, aimed, evening_on, wait }
 
 fn picture(game: Evening, palette: ColorSupport = :true_color) -> Frame {
   var frame = Frame.new((80, 20))
@@ -11,7 +11,7 @@ fn picture(game: Evening, palette: ColorSupport = :true_color) -> Frame {
 fn after_shout(level: Int, ticks: Int) -> Evening {
   var game = Evening.new(levels.all[level])
   game.call(:shout)
-  for _ in 0..ticks { game.tick() }
+  wait(edit game, ticks)
   game
 }
 
@@ -23,14 +23,14 @@ fn rows_with_calls(game: Evening) -> List<Int> {
 }
 
 test "the boat and each goat are drawn on their rows" {
-  lines = picture(Evening.new(levels.all[0])).text().lines()
+  lines = picture(Evening.new(levels.home_water)).text().lines()
   expect lines[16].contains("🚣")
   expect lines[5].contains("A") and lines[6].contains("🐐")
   expect lines.sum(line => line.count("🐐")) == 3
 }
 
 test "a call is drawn as an arc that moves away from the boat" {
-  expect rows_with_calls(Evening.new(levels.all[0])).is_empty()
+  expect rows_with_calls(Evening.new(levels.home_water)).is_empty()
   expect rows_with_calls(after_shout(0, 6)) == [13]
   expect rows_with_calls(after_shout(0, 18)) == [7]
 }
@@ -45,14 +45,10 @@ test "a goat that's home is still drawn once" {
 }
 
 test "the aim is dotted, and leaves the cliffs whole" {
-  var game = Evening.new(levels.all[0])
+  var game = Evening.new(levels.home_water)
   cliffs = picture(game).text().count("▀")
-  for _ in 0..each(1..8) { game.turn(:right) }
+  aim_at(edit game, 15 * each(1..8))
   expect picture(game).text().contains("•") and picture(game).text().count("▀") == cliffs
-}
-
-fn evening_on(map: Str) -> Evening {
-  Evening.new(Level { title: "", hint: "", voice: 9, daylight_seconds: 60, map })
 }
 
 // The run of cells in this row that has the mark, and the column where the mark is.
@@ -63,7 +59,7 @@ fn find_drawn(game: Evening, row: Int, mark: Str) -> (tui.Run, Int)? {
 }
 
 test "the boat and a goat are drawn in their columns, at two cells to a tile" {
-  game = Evening.new(levels.all[0])
+  game = Evening.new(levels.home_water)
   expect find_drawn(game, 16, "🚣")?.1 == 36 and find_drawn(game, 8, "🐐")?.1 == 22
 }
 
@@ -82,7 +78,7 @@ test "an arc is yellow until it's reflected, and then pink" {
   (ticks, color) = each((4, direct_color), (10, echo_color))
   var game = evening_on("#####\n~~~~~\n~~~~~\n~~~~~\n~~@~~\nA~~~~")
   game.call(:shout)
-  for _ in 0..ticks { game.tick() }
+  wait(edit game, ticks)
   dots = picture(game).runs().flatten().filter(run => run.text.char_list().any(is_braille))
   expect not dots.is_empty() and dots.all(run => run.style.color == color.color())
 }
@@ -90,7 +86,7 @@ test "an arc is yellow until it's reflected, and then pink" {
 test "goats that share a tile are labeled with their number" {
   var game = evening_on(".....\n..A..\n..B..\n~~~~~\n~~@~~")
   game.call(:shout)
-  for _ in 0..30 { game.tick() }
+  wait(edit game, 30)
   expect find_drawn(game, 1, "2↓")?.1 == 4
 }
 
@@ -100,9 +96,9 @@ test "goats that share a tile are labeled even if the boat or a goat is just abo
     ("..A..\n..B..\n..C..\n~~@~~", 0, 2, "2↓", 2),
   )
   var game = evening_on(map)
-  while game.aim != aim { game.turn(:right) }
+  aim_at(edit game, aim)
   game.call(:shout)
-  for _ in 0..15 { game.tick() }
+  wait(edit game, 15)
   expect find_drawn(game, row, label)?.1 == column
 }
 
@@ -119,9 +115,9 @@ test "wherever the goats go, each one that's out has its initial or its crowd's 
 
   var game = evening_on(marks.map(mark => "{mark}").join(""))
   for count in turns {
-    for _ in 0..count % 24 { game.turn(:right) }
+    aim_at(edit game, game.aim + 15 * Int(count % 24))
     game.call(:murmur)
-    for _ in 0..15 { game.tick() }
+    wait(edit game, 15)
 
     labels = game.herd.strays().group_by(stray => stray.tile).map((_, crowd) => {
       if crowd.size > 1 { "{crowd.size}" } else { "{crowd[0].name.initial}" }
@@ -135,7 +131,7 @@ test "wherever the goats go, each one that's out has its initial or its crowd's 
 test "the light that a look costs darkens the land, as if the time had passed" {
   var looked = evening_on("A\n@"), waited = evening_on("A\n@")
   looked.look()
-  for _ in 0..125 { waited.tick() }
+  wait(edit waited, 125)
   ledge = Tile { x: 0, y: 0 }
   expect patch_at(looked, ledge) == patch_at(waited, ledge)
   expect patch_at(looked, ledge) != patch_at(evening_on("A\n@"), ledge)
@@ -168,7 +164,7 @@ fn marks_at(frame: Frame, x: Int, y: Int) -> Text {
 }
 
 test "a trail is yellow for a call and pink for an echo, and ends in the goat's initial" {
-  frame = look_picture(Evening.new(levels.all[0]), :shout)
+  frame = look_picture(Evening.new(levels.home_water), :shout)
   expect [6, 7, 8, 9, 10, 11].map(y => marks_at(frame, 18, y))
     == ["🐐", "↓Y", "↓Y", "↓Y", "↓Y", "aY_"]
 
@@ -176,22 +172,16 @@ test "a trail is yellow for a call and pink for an echo, and ends in the goat's 
   expect [8, 7, 6, 5, 4, 3].map(y => marks_at(frame, 11, y)) == ["🐐", "B", "↑P", "↑P", "↑P", "bP_"]
 }
 
-fn home_water_facing_clover() -> Evening {
-  var game = Evening.new(levels.all[0])
-  for _ in 0..3 { game.turn(:right) }
-  game
-}
-
 test "a tile that's retraced shows both the call and the echo" {
-  frame = look_picture(home_water_facing_clover(), :shout)
+  frame = look_picture(aimed(levels.home_water, 45), :shout)
   expect [7, 8, 9, 10, 11].map(y => marks_at(frame, 35 - y, y))
     == ["↙Y", "↙Y", "cP_↙Y", "↗P↙Y", "↙Y"]
 }
 
 test "a goat that would come back to its tile is still drawn as a goat" {
-  var game = home_water_facing_clover()
+  var game = aimed(levels.home_water, 45)
   game.call(:shout)
-  for _ in 0..60 { game.tick() }
+  wait(edit game, 60)
   frame = look_picture(game, none)
   expect marks_at(frame, 26, 9) == "🐐" and marks_at(frame, 26, 8) == "CY↙Y"
   expect marks_at(frame, 25, 10) == "↗P↙Y" and not frame.text().contains("c")
@@ -201,13 +191,13 @@ test "goats that would finish together are counted, but not one that's home alre
   var game = evening_on("A\nB\n.\n.\nC\n=\n@")
   expect marks_at(look_picture(game, :murmur), 0, 5) == "3Y_"
   game.call(:murmur)
-  for _ in 0..15 { game.tick() }
+  wait(edit game, 15)
   expect marks_at(look_picture(game, none), 0, 5) == "🐐"
 
   // This pen's first stall isn't where the goats come in.
   game = evening_on("~A\n~B\n~.\n~.\n~C\n==\n~@")
   game.call(:murmur)
-  for _ in 0..15 { game.tick() }
+  wait(edit game, 15)
   expect marks_at(look_picture(game, none), 1, 5) == "2Y_"
 }
 
@@ -219,7 +209,7 @@ test "a goat's initial shows where it would finish, though another goat's trail 
 
 test "trails change only their own tiles, and never a goat, a label or the boat" {
   var game = after_shout(each(0..levels.all.size), each(0, 45))
-  for _ in 0..each(0, 1, 3, 21) { game.turn(:right) }
+  aim_at(edit game, each(0, 15, 45, 315))
   (plain, looked) = (picture(game), look_picture(game, :shout))
   trodden = Forecast(game, :shout).walks.flat_map(walk => walk.steps.map(step => step.to))
   for tile in map_tiles() {
@@ -249,9 +239,8 @@ fn hidden_marks(frame: Frame) -> List<Char> {
 fn in_16_colors(game: Evening) -> Frame { on_terminal(picture(game, :ansi16), :ansi16) }
 
 test "with 16 colors, the aim's sides show, over land and over water" {
-  (level, turns, dots) = each((0, 0, 18), (3, 6, 33))
-  var game = Evening.new(levels.all[level])
-  for _ in 0..turns { game.turn(:right) }
+  (level, aim, dots) = each((0, 0, 18), (3, 90, 33))
+  game = aimed(levels.all[level], aim)
   frame = in_16_colors(game)
   expect frame.text().count("·") == dots and hidden_marks(frame) == []
 }
@@ -268,8 +257,8 @@ test "with 16 colors, a shout and its echoes show until the last has gone" {
 
 test "with 16 colors, the fence shows at dusk" {
   seconds_left = each(89, 7)
-  var game = Evening.new(levels.all[0])
-  while game.light() > seconds_left * ticks_per_second { game.tick() }
+  var game = Evening.new(levels.home_water)
+  wait(edit game, game.light() - seconds_left * ticks_per_second)
   frame = in_16_colors(game)
   expect frame.text().contains("┼") and not hidden_marks(frame).has('┼')
 }
@@ -287,13 +276,13 @@ test "on any terminal, map and hour, all that's drawn differs from its backgroun
   for _ in 0..looks % 60 { game.look() }
   for way in strokes {
     game.row(way)
-    for _ in 0..3 { game.tick() }
+    wait(edit game, 3)
   }
 
   for (turns, call, ticks) in calls {
-    for _ in 0..turns % 24 { game.turn(:right) }
+    aim_at(edit game, game.aim + 15 * Int(turns % 24))
     game.call(call)
-    for _ in 0..ticks % 100 { game.tick() }
+    wait(edit game, ticks % 100)
   }
 
   for palette in palettes {
@@ -306,7 +295,7 @@ test "on any terminal, map and hour, all that's drawn differs from its backgroun
 fn every_dusk(map: Str) -> List<Evening> {
   var game = evening_on(map), evenings: List<Evening> = [game]
   while game.ending() is none {
-    for _ in 0..game.full_light / 20 { game.tick() }
+    wait(edit game, game.full_light / 20)
     evenings.push(game)
   }
 
@@ -362,9 +351,9 @@ test "on any terminal, however faint a dot is, it shows, and no echo has a direc
 }
 
 test "a goat that's home is drawn on the pen's first tile, and not where it came in" {
-  var game = Evening.new(levels.all[0])
+  var game = Evening.new(levels.home_water)
   game.call(:murmur)
-  for _ in 0..100 { game.tick() }
+  wait(edit game, 100)
   expect game.herd.home == [0] and game.herd.goats[0].tile == Tile { x: 18, y: 11 }
   expect marks_at(picture(game), 17, 11) == "🐐" and marks_at(picture(game), 18, 11) == "┼┼"
 }
