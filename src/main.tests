@@ -3,6 +3,7 @@ import sockets { FakeSignals }
 import system { FakeEnv, FakeLog, FakeStdin, FakeStdout }
 import unix { FakeTerminal }
 import extra/tui
+import ./player { escape, left }
 
 with Env = FakeEnv.new(),
   Log = FakeLog.new(),
@@ -65,9 +66,6 @@ test "the aim's sides are drawn to suit the terminal's colors" {
   expect dots.all(run => run.style.color != run.style.background)
   expect dots.all(run => (run.style.color is :rgb(red, _, _) and red < 255) == has_faint_dots)
 }
-
-const escape = "\x1b"
-const left = "\x1b[D"
 
 // Opens a look at the very start, types `first` and then `second` after this gap, and returns the
 // screen a moment later.

@@ -1,46 +1,7 @@
-// A Session runs the view with no terminal.
 import ./app { Look, play_instead }
-import ./evening { Ending }
+import ./evening { Ending, Level }
 import ./grid { Tile }
-
-const up = "\x1b[A"
-const down = "\x1b[B"
-const right = "\x1b[C"
-const left = "\x1b[D"
-const escape = "\x1b"
-
-type Player { app: App, session: ui.Session }
-
-fn Player.at_menu() -> Player {
-  var player = Player { app: App.new(), session: ui.Session.new((80, 24)) }
-  _ = player.screen()
-  player
-}
-
-// This one has just begun the first evening.
-fn Player.new() -> Player {
-  var player = Player.at_menu()
-  player.press("\r")
-  player
-}
-
-fn Player.screen(edit self) -> Text {
-  frame = @session.render((edit provider) => with ui.View = edit provider {
-    show(edit @app, :true_color)
-  })
-
-  frame.text()
-}
-
-// Types the keys, and then lets this many ticks' worth of time pass.
-fn Player.press(edit self, keys: Str, ticks: Int = 0) {
-  @session.send_keys(keys, uses_alt: false)
-  _ = @screen()
-  for _ in 0..ticks {
-    @session.advance(40ms)
-    _ = @screen()
-  }
-}
+import ./player { Player, down, escape, left, right, up }
 
 test "the screen shows the evening, the voice, the light and the goats, with nothing cut off" {
   var player = Player.new()
@@ -69,7 +30,7 @@ test "a and d aim, s murmurs, and r starts a paused evening again" {
 
 test "a goat at a cliff's edge is said to stop" {
   var player = Player.new()
-  play_instead(edit player.app, evening.Level { ..levels.all[0], map: "A=\n~~\n@~" })
+  play_instead(edit player.app, Level { ..levels.all[0], map: "A=\n~~\n@~" })
   player.press(" ", 5)
   expect player.screen().contains("Astrid ↓ stops")
 }
@@ -77,10 +38,10 @@ test "a goat at a cliff's edge is said to stop" {
 test "the evening waits while the terminal is too small" {
   var player = Player.new()
   player.session.resize(each((79, 24), (80, 23)))
-  player.press("", 10)
+  player.wait(10)
   expect player.screen().contains("needs a terminal of 80 by 24") and player.app.game.now == 0
   player.session.resize((120, 40))
-  player.press("", 10)
+  player.wait(10)
   expect player.app.game.now == 10
 }
 
@@ -96,14 +57,9 @@ test "a screen of any size can be drawn, and q quits it, at once if it's too sma
   expect player.session.has_quit()
 }
 
-fn Player.wait_for_dark(edit self) {
-  while @app.game.ending() is none { @app.tick() }
-  _ = @screen()
-}
-
 test "the tally stays up until the player chooses what's next" {
   var player = Player.new()
-  player.wait_for_dark()
+  player.skip_to_tally()
   player.press(" sad{left}", 5)
   screen = player.screen()
   expect screen.contains("Night has fallen") and screen.contains("Bruse is still on the ledges")
@@ -113,11 +69,11 @@ test "the tally stays up until the player chooses what's next" {
 test "from the tally, r tries again, Enter goes on and q quits" {
   (key, title) = each(("r", "1. Home Water"), ("\r", "2. The Answering Wall"))
   var player = Player.new()
-  player.wait_for_dark()
-  if key == "\r" { player.press("", 25) }
+  player.skip_to_tally()
+  if key == "\r" { player.wait(25) }
   player.press(key)
   expect player.screen().contains(title) and player.app.game.now == 0
-  player.wait_for_dark()
+  player.skip_to_tally()
   player.press("q")
   expect player.session.has_quit()
 }
@@ -143,11 +99,10 @@ test "nothing happens during a pause" {
 }
 
 test "the menu comes after the last evening, or at m" {
-  var player = Player.at_menu()
-  player.press("{down.repeat(4)}\r")
+  var player = Player.new(4)
   keys = each("pm", "m", "\r")
-  if keys != "pm" { player.wait_for_dark() }
-  if keys == "\r" { player.press("", 25) }
+  if keys != "pm" { player.skip_to_tally() }
+  if keys == "\r" { player.wait(25) }
   player.press(keys)
   expect player.app.stage == :choosing and player.app.game.now == 0
 }
@@ -159,10 +114,7 @@ test "whatever is pressed, the goats that are counted home are those in the pen"
   var player = Player.new()
   for choice in choices.first_items(30) {
     player.press(keys[choice % keys.size])
-    if player.app.stage is :playing {
-      for _ in 0..choice { player.app.tick() }
-    }
-
+    player.skip_to(player.app.game.now + choice)
     herd = player.app.game.herd
     expect herd.home.size + herd.strays().size == herd.goats.size
   }
@@ -187,8 +139,7 @@ test "a second of play is 25 ticks" {
 }
 
 test "a goat that follows an echo is said to" {
-  var player = Player.at_menu()
-  player.press("{down}\r")
+  var player = Player.new(1)
   player.press(" ", 44)
   expect player.screen().contains("Astrid ↑ echo")
 }
@@ -197,20 +148,6 @@ test "the gauge and the clock show the light that looks have cost" {
   var player = Player.new()
   for _ in 0..15 { player.press("l{escape}") }
   expect player.screen().contains("Light ■■■■■■······ 1:15")
-}
-
-fn Player.last_lines(edit self, count: Size) -> List<Text> {
-  @screen().lines().last_items(count).map(line => "{line.trim()}")
-}
-
-fn Player.wait_until(edit self, tick: Int) {
-  for _ in @app.game.now..tick { @app.tick() }
-  _ = @screen()
-}
-
-fn Player.tile_of(self, index: Size) -> (Int, Int) {
-  tile = @app.game.herd.goats[index].tile
-  (tile.x, tile.y)
 }
 
 test "the bottom line lists the keys for play, and then those for a look" {
@@ -237,11 +174,11 @@ test "Enter sends what's shown, at the moment that time stopped, and play goes o
   (keys, calls): (Str, List<Call>) =
     each(("", [:shout]), ("s", [:murmur]), ("n", []), ("sn ", [:shout]))
   var player = Player.new()
-  player.press("", 7)
+  player.wait(7)
   player.press("l{keys}", 10)
   player.press("\r")
   expect player.app.game.calls == calls and player.app.game.now == 7
-  player.press("", 3)
+  player.wait(3)
   expect player.app.game.now == 10
 }
 
@@ -249,14 +186,14 @@ test "a murmur that's chosen in a look brings Astrid home, and spares Bruse" {
   var player = Player.new()
   player.press("ls\r", 200)
   expect player.app.game.voice == 29 and player.app.game.herd.home == [0]
-  expect player.tile_of(1) == (11, 8)
+  expect player.goat_tile(1) == (11, 8)
 }
 
 test "Escape goes on without a call, and the aim stays turned" {
   var player = Player.new()
   player.press("lddd snl{up}p{escape}")
   expect player.app.stage == :playing and player.screen().contains(" 30  Light ■■■■■■■■■■■■ 2:25")
-  player.wait_for_dark()
+  player.skip_to_tally()
   game = player.app.game
   expect game.boat == Tile { x: 18, y: 16 } and game.aim == 45
   expect game.herd == App.new().game.herd
@@ -273,7 +210,7 @@ test "a call that's too soon isn't sent by Enter, then or later" {
   player.press("ddd ", 10)
   player.press("l", 20)
   player.press("\r", 200)
-  expect player.app.game.voice == 27 and player.tile_of(2) == (26, 9)
+  expect player.app.game.voice == 27 and player.goat_tile(2) == (26, 9)
 }
 
 test "a stroke that was asked for before a look is taken after it" {
@@ -288,7 +225,7 @@ test "l does nothing in the menu, the pause or the tally" {
   keys = each("", "\rp", "\r")
   var player = Player.at_menu()
   player.press(keys)
-  if keys == "\r" { player.wait_for_dark() }
+  if keys == "\r" { player.skip_to_tally() }
   before = player.app
   player.press("l")
   expect player.app == before
@@ -296,21 +233,21 @@ test "l does nothing in the menu, the pause or the tally" {
 
 test "a late look brings the night sooner, and the next evening has its full light" {
   var player = Player.new()
-  player.wait_until(142 * 25)
+  player.skip_to(142 * 25)
   player.press("lddd")
   expect player.screen().contains(" 0:03")
   player.press("\rl")
   expect player.app.stage == :playing
-  player.wait_for_dark()
-  expect player.app.game.now == 145 * 25 and player.tile_of(2) == (26, 9)
+  player.skip_to_tally()
+  expect player.app.game.now == 145 * 25 and player.goat_tile(2) == (26, 9)
   expect player.screen().contains("Night has fallen") and player.screen().contains("Looks: 1")
 
   player.press("r")
   expect player.screen().contains(" 2:30")
-  player.wait_until(145 * 25)
+  player.skip_to(145 * 25)
   player.press("l")
   expect player.app.stage == :playing
-  player.wait_for_dark()
+  player.skip_to_tally()
   expect player.screen().contains("Looks: 0")
 }
 
@@ -319,18 +256,13 @@ test "a look stays open while the terminal is too small, and q and y quit it" {
   player.press("ls")
   before = player.app
   player.session.resize((79, 24))
-  player.press("", 10)
+  player.wait(10)
   player.press("l\r", 10)
   player.session.resize((80, 24))
-  player.press("", 10)
+  player.wait(10)
   expect player.app == before and not player.session.has_quit()
   player.press("qy")
   expect player.session.has_quit()
-}
-
-// The line of goats, with single spaces, and the line below it.
-fn Player.look_lines(edit self) -> List<Text> {
-  @last_lines(3)[..2].map(line => line.words().list().join(" "))
 }
 
 test "a look says what each goat would do, and follows each key at once" {
@@ -343,22 +275,23 @@ test "a look says what each goat would do, and follows each key at once" {
     ("n", "Astrid stays Bruse stays Clover stays", "No call"),
   ] {
     player.press(keys)
-    expect player.look_lines() == [goats, call]
+    expect player.goats_and_message() == [goats, call]
   }
 
   player.press(escape)
-  expect player.look_lines() == ["Astrid grazes Bruse grazes Clover grazes", levels.all[0].hint]
+  expect player.goats_and_message()
+    == ["Astrid grazes Bruse grazes Clover grazes", levels.all[0].hint]
 }
 
 test "the goats do what a look at the Answering Wall says" {
-  var player = Player.at_menu()
-  player.press("{down}\rld")
+  var player = Player.new(1)
+  player.press("ld")
   expect player.screen().contains(" 2:55")
-  expect player.look_lines() == ["Astrid 5 steps Bruse stays Clover → pen", "Shout"]
+  expect player.goats_and_message() == ["Astrid 5 steps Bruse stays Clover → pen", "Shout"]
   player.press("\r", 200)
-  expect [0, 1, 2].map(goat => player.tile_of(goat)) == [(19, 6), (13, 9), (20, 5)]
+  expect [0, 1, 2].map(goat => player.goat_tile(goat)) == [(19, 6), (13, 9), (20, 5)]
   player.press("ln")
-  expect player.look_lines() == ["Astrid stays Bruse stays Clover home", "No call"]
+  expect player.goats_and_message() == ["Astrid stays Bruse stays Clover home", "No call"]
 }
 
 test "a look counts the steps that are left of an earlier call" {
@@ -372,60 +305,51 @@ test "a look counts the steps that are left of an earlier call" {
   var player = Player.new()
   player.press("ddd ", tick)
   player.press(keys)
-  expect player.look_lines() == ["Astrid stays Bruse stays Clover {clover}", line]
+  expect player.goats_and_message() == ["Astrid stays Bruse stays Clover {clover}", line]
 }
 
 test "a look says when night would fall" {
   var player = Player.new()
-  player.wait_until(142 * 25)
+  player.skip_to(142 * 25)
   player.press("lddd")
-  expect player.look_lines()
+  expect player.goats_and_message()
     == ["Astrid stays Bruse stays Clover 3 steps", "Shout — Night has fallen"]
-}
-
-// This one has sent nine shouts due south, and has 3 voice left.
-fn Player.hoarse() -> Player {
-  var player = Player.new()
-  player.press("d".repeat(12))
-  for _ in 0..9 { player.press(" ", 15) }
-  player
 }
 
 test "a look says when the voice would be gone" {
   var player = Player.hoarse()
-  player.wait_until(300)
+  player.skip_to(300)
   player.press("a".repeat(9) + "l")
-  expect player.look_lines()
+  expect player.goats_and_message()
     == ["Astrid stays Bruse stays Clover 7 steps", "Shout — Your voice is gone"]
   player.press("s")
-  expect player.look_lines() == ["Astrid stays Bruse stays Clover 5 steps", "Murmur"]
+  expect player.goats_and_message() == ["Astrid stays Bruse stays Clover 5 steps", "Murmur"]
 }
 
 test "a look says when there isn't enough voice, even if it's too soon as well" {
   var player = Player.hoarse()
   player.press("sl")
-  expect player.look_lines()[1] == "Shout — not enough voice"
+  expect player.message() == "Shout — not enough voice"
   player.press("s")
-  expect player.look_lines()[1] == "Murmur — too soon"
+  expect player.message() == "Murmur — too soon"
 
   player.press(escape)
-  player.wait_until(300)
+  player.skip_to(300)
   player.press("a".repeat(9) + "l")
-  expect player.look_lines()
+  expect player.goats_and_message()
     == ["Astrid stays Bruse stays Clover stays", "Shout — not enough voice"]
   player.press("s")
-  expect player.look_lines() == ["Astrid stays Bruse stays Clover 5 steps", "Murmur"]
+  expect player.goats_and_message() == ["Astrid stays Bruse stays Clover 5 steps", "Murmur"]
   player.press(" \r", 30)
   expect player.app.game.voice == 2
 }
 
 test "a look gives both a refusal and an ending, with nothing cut off" {
-  var player = Player.at_menu()
-  player.press("{down.repeat(4)}\r")
-  play_instead(edit player.app, evening.Level { ..levels.all[4], voice: 3 })
+  var player = Player.new(4)
+  play_instead(edit player.app, Level { ..levels.all[4], voice: 3 })
   player.press(" l")
-  expect player.look_lines()[1] == "Shout — not enough voice — Your voice is gone"
-  expect player.look_lines()[0].contains("Eira") and not player.screen().contains("…")
+  expect player.message() == "Shout — not enough voice — Your voice is gone"
+  expect player.goats_and_message()[0].contains("Eira") and not player.screen().contains("…")
 }
 
 test "the map has trails only during a look" {
@@ -452,17 +376,14 @@ test "the menu explains looking, and fits 80 by 24" {
   expect not screen.contains("…")
 }
 
-// The line where the hint is.
-fn Player.hint(edit self) -> Text { @last_lines(2)[0] }
-
 // Plays on until all is still, and returns where each goat finishes.
 fn Player.finishes(edit self) -> List<(Int, Int)> {
-  @wait_until(@app.game.now + 250)
-  [@tile_of(0), @tile_of(1), @tile_of(2)]
+  @skip_to(@app.game.now + 250)
+  [@goat_tile(0), @goat_tile(1), @goat_tile(2)]
 }
 
 // This one murmured at the very start and turned to Clover, and at 0.4 seconds has asked to shout.
-fn Player.drawing_breath() -> Player {
+fn Player.murmured_with_shout_waiting() -> Player {
   var player = Player.new()
   player.press("sddd", 10)
   player.press(" ")
@@ -472,13 +393,13 @@ fn Player.drawing_breath() -> Player {
 const astrid_and_clover_led: List<(Int, Int)> = [(18, 11), (11, 8), (26, 9)]
 
 test "a shout that's a moment early waits, says so, and is paid for when it goes" {
-  var player = Player.drawing_breath()
+  var player = Player.murmured_with_shout_waiting()
   for _ in 10..15 {
-    expect player.hint() == "Drawing breath to shout" and player.app.game.voice == 29
-    player.press("", 1)
+    expect player.message() == "Drawing breath to shout" and player.app.game.voice == 29
+    player.wait(1)
   }
 
-  expect player.hint() == levels.all[0].hint and player.app.game.voice == 26
+  expect player.message() == levels.all[0].hint and player.app.game.voice == 26
   expect player.finishes() == astrid_and_clover_led and player.app.game.herd.home == [0]
 }
 
@@ -492,8 +413,8 @@ test "a waiting call goes along the aim that the player has by then" {
 }
 
 test "a waiting call goes from where the boat is by then" {
-  var player = Player.drawing_breath()
-  player.press("", 1)
+  var player = Player.murmured_with_shout_waiting()
+  player.wait(1)
   player.press(right)
   expect player.finishes() == [(23, 5), (11, 8), (26, 9)]
   expect player.app.game.boat == Tile { x: 19, y: 16 }
@@ -515,7 +436,7 @@ test "a press is ignored, waits or goes at once, by how long ago the last call w
   for tick in 0..50 {
     if presses.has(tick) { player.press(" ") }
     expect player.app.game.voice == 30 - 3 * calls.count(at => at <= tick)
-    player.press("", 1)
+    player.wait(1)
   }
 }
 
@@ -524,7 +445,7 @@ test "a murmur takes a waiting shout's place" {
   player.press("sddd", 5)
   player.press(" ", 5)
   player.press("s")
-  expect player.hint() == "Drawing breath to murmur"
+  expect player.message() == "Drawing breath to murmur"
   expect player.finishes()[2] == (24, 11) and player.app.game.voice == 28
 }
 
@@ -533,33 +454,29 @@ test "a shout that there's too little voice for leaves a murmur waiting" {
   player.press("s", 5)
   player.press("s", 5)
   player.press(" ", 4)
-  expect player.hint() == "Drawing breath to murmur" and player.app.game.voice == 2
-  player.press("", 1)
+  expect player.message() == "Drawing breath to murmur" and player.app.game.voice == 2
+  player.wait(1)
   expect player.app.game.now == 150 and player.app.game.voice == 1
 }
 
 test "a call keeps waiting through a pause, and while the terminal is too small" {
   is_paused = each(true, false)
-  var player = Player.new()
-  player.press(" ", 10)
-  player.press(" ", 2)
+  var player = Player.after_shout_and(" ")
   if is_paused { player.press("p") } else { player.session.resize((79, 24)) }
-  player.press("", 50)
+  player.wait(50)
   expect player.app.game.voice == 27
   if is_paused { player.press("p") } else { player.session.resize((80, 24)) }
-  player.press("", 2)
-  expect player.hint() == "Drawing breath to shout" and player.app.game.voice == 27
-  player.press("", 1)
+  player.wait(2)
+  expect player.message() == "Drawing breath to shout" and player.app.game.voice == 27
+  player.wait(1)
   expect player.app.game.voice == 24
 }
 
 test "an evening that's started again, or afresh, has no call waiting" {
-  var player = Player.new()
-  player.press(" ", 10)
-  player.press(" ", 2)
+  var player = Player.after_shout_and(" ")
   player.press(each("pr", "pm\r"))
-  expect player.hint() == levels.all[0].hint
-  player.press("", 30)
+  expect player.message() == levels.all[0].hint
+  player.wait(30)
   expect player.app.game.voice == 30 and player.app.game.calls.is_empty()
 }
 
@@ -569,7 +486,7 @@ test "a call that's due just as night falls isn't sent, but one that's due a tic
     (3734, "Voice left: 24 of 30, after 2 calls"),
   )
   var player = Player.new()
-  player.wait_until(first_at)
+  player.skip_to(first_at)
   player.press(" ", 3745 - first_at)
   player.press(" ", 10)
   expect player.screen().contains("Night has fallen") and player.screen().contains(line)
@@ -579,44 +496,34 @@ test "a call that's due just as night falls isn't sent, but one that's due a tic
 }
 
 test "a call keeps waiting through a look, which shows where it would lead along the look's aim" {
-  var player = Player.drawing_breath()
+  var player = Player.murmured_with_shout_waiting()
   player.press("l", 30)
-  expect player.look_lines()
+  expect player.goats_and_message()
     == ["Astrid → pen Bruse stays Clover 7 steps", "Drawing breath to shout — Shout — too soon"]
   player.press("aaan")
-  expect player.look_lines()
+  expect player.goats_and_message()
     == ["Astrid → pen Bruse 5 steps Clover stays", "Drawing breath to shout — No other call"]
   player.press("s" + each("\r", escape), 4)
-  expect player.hint() == "Drawing breath to shout" and player.app.game.voice == 29
+  expect player.message() == "Drawing breath to shout" and player.app.game.voice == 29
   expect player.finishes() == [(18, 11), (11, 3), (29, 6)] and player.app.game.voice == 26
 }
 
 test "after Enter, rowing and aiming can't change the waiting call that a look showed" {
-  var player = Player.drawing_breath()
+  var player = Player.murmured_with_shout_waiting()
   player.press("l\raaa{right}")
   expect player.finishes() == astrid_and_clover_led
   expect player.app.game.boat.x == 19 and player.app.game.aim == 0
 }
 
 test "after Escape, or a new press, a waiting call follows the boat as if there had been no look" {
-  var player = Player.drawing_breath()
+  var player = Player.murmured_with_shout_waiting()
   player.press(each("l{escape}", "l\rl{escape}", "l\r "))
   player.press(right)
   expect player.finishes() == [(23, 5), (11, 8), (26, 9)]
 }
 
-// This one shouted at the very start, asked for another call at 0.4 seconds, and is now at 0.48.
-fn Player.out_of_breath(second_call: Str = " ") -> Player {
-  var player = Player.new()
-  player.press(" ", 10)
-  player.press(second_call, 2)
-  player
-}
-
-fn Player.is_asked_to_quit(edit self) -> Bool { @screen().contains("Quit the game?") }
-
 test "q stops time and asks, other keys do nothing, and n goes on with the call still waiting" {
-  var player = Player.out_of_breath()
+  var player = Player.after_shout_and(" ")
   player.press("q")
   asking = player.screen()
   expect asking.contains("Quit the game?") and asking.contains("y quit  n esc go back")
@@ -626,12 +533,12 @@ test "q stops time and asks, other keys do nothing, and n goes on with the call 
   expect player.screen() == asking and not player.session.has_quit()
   player.press("n", 2)
   expect not player.is_asked_to_quit() and player.app.game.aim == 0 and player.app.game.voice == 27
-  player.press("", 1)
+  player.wait(1)
   expect player.app.game.voice == 24
 }
 
 test "y answers the question by quitting, in play and in a look" {
-  var player = Player.out_of_breath()
+  var player = Player.after_shout_and(" ")
   player.press(each("q", "lq"))
   expect not player.session.has_quit()
   player.press("y")
@@ -643,10 +550,10 @@ test "a q that's taken back leaves a look open, and costs no second look" {
   player.press("lsq")
   expect player.is_asked_to_quit()
   player.press(each(escape, "n"))
-  expect player.look_lines()[1] == "Murmur" and not player.is_asked_to_quit()
+  expect player.message() == "Murmur" and not player.is_asked_to_quit()
   expect player.screen().contains(" 30  Light ■■■■■■■■■■■■ 2:25")
   player.press(escape)
-  player.wait_for_dark()
+  player.skip_to_tally()
   expect player.screen().contains("Looks: 1")
 }
 
@@ -657,28 +564,28 @@ fn all_keys() -> List<Text> {
 }
 
 // A key for play or a look, and the ticks that pass after it.
-type Move = (u8, u8)
+type KeyPress = (u8, u8)
 
 // These keep the player in play or in a look, since they're too few to end the evening.
-fn Player.make(edit self, moves: [Move]) {
+fn Player.play_and_look(edit self, presses: [KeyPress]) {
   keys = [up, left, "a", "d", " ", " ", "s", "l", "l", "n", "\r", escape]
-  for (key, ticks) in moves.first_items(8) { @press(keys[key % keys.size], ticks % 8) }
+  for (key, ticks) in presses.first_items(8) { @press(keys[key % keys.size], ticks % 8) }
 }
 
 test "no single key but Ctrl-C ends the program during play or a look" {
-  var player = Player.out_of_breath()
+  var player = Player.after_shout_and(" ")
   player.press(each("", "l", "qn", "lqn"))
   player.press(each(all_keys()))
   expect not player.session.has_quit()
 }
 
 test "whatever led up to a q, and whatever else is pressed, taking it back costs nothing" (
-  moves: List<Move>,
+  presses: List<KeyPress>,
   others: List<u8>,
   is_by_escape: Bool,
 ) {
   var player = Player.new()
-  player.make(moves)
+  player.play_and_look(presses)
   screen = player.screen()
   app = player.app
   player.press("q")
@@ -692,7 +599,7 @@ test "whatever led up to a q, and whatever else is pressed, taking it back costs
 }
 
 test "the question waits while the terminal is too small, where only q quits" {
-  var player = Player.out_of_breath()
+  var player = Player.after_shout_and(" ")
   player.press("q")
   before = player.app
   player.session.resize((79, 24))
@@ -720,20 +627,20 @@ test "a look's line begins with the call that's waiting, which goes after Enter"
     ),
     ("", "Shout — too soon", "No call", 27),
   )
-  var player = Player.out_of_breath(second_call)
+  var player = Player.after_shout_and(second_call)
   player.press("l")
-  expect player.hint() == opening
+  expect player.message() == opening
   player.press("n")
-  expect player.hint() == no_call
+  expect player.message() == no_call
   player.press("\r", 2)
   expect player.app.game.voice == 27
-  player.press("", 1)
+  player.wait(1)
   expect player.app.game.voice == voice
 }
 
 test "after any three keys, the screen says which call is waiting, and never that none would go" {
   keys = ["s", "l", "n", "p", "q", "\r", escape]
-  var player = Player.out_of_breath(each(" ", ""))
+  var player = Player.after_shout_and(each(" ", ""))
   for key in [each(keys), each(keys), each(keys)] {
     player.press(key)
     screen = player.screen()
@@ -748,17 +655,16 @@ test "after any three keys, the screen says which call is waiting, and never tha
 
 test "a look's longest line, with a waiting call, a refusal and an ending, isn't cut off" {
   var player = Player.new()
-  play_instead(edit player.app, evening.Level { ..levels.all[0], voice: 2 })
+  play_instead(edit player.app, Level { ..levels.all[0], voice: 2 })
   player.press("s", 10)
   player.press("sl")
-  expect player.hint() == "Drawing breath to murmur — Shout — not enough voice — Your voice is gone"
+  expect player.message()
+    == "Drawing breath to murmur — Shout — not enough voice — Your voice is gone"
 }
-
-fn Player.is_at_tally(edit self) -> Bool { @screen().contains("The evening's tally") }
 
 test "an Enter that's repeating as night falls leaves the tally up, and a later one goes on" {
   var player = Player.new()
-  player.wait_until(149 * 25)
+  player.skip_to(149 * 25)
   for _ in 0..45 { player.press("\r", 1) }
 
   // That's 150.8 seconds, and the wait is until 151.2 or 155.
@@ -770,8 +676,8 @@ test "an Enter that's repeating as night falls leaves the tally up, and a later 
 
 test "the tally's other keys work at once" {
   var player = Player.new()
-  player.wait_until(149 * 25)
-  player.press("", each(25, 30))
+  player.skip_to(149 * 25)
+  player.wait(each(25, 30))
   expect player.is_at_tally()
   key = each("r", "m", "q")
   player.press(key)
@@ -790,9 +696,9 @@ fn Player.reach(edit self, ending: Ending) {
     :voiceless => ("@\n~\nA", 1)
   }
 
-  play_instead(edit @app, evening.Level { ..levels.all[0], map, voice, daylight_seconds: 1 })
+  play_instead(edit @app, Level { ..levels.all[0], map, voice, daylight_seconds: 1 })
   @press("s")
-  while @app.game.ending() is none { @press("", 1) }
+  while @app.game.ending() is none { @wait(1) }
   expect @app.game.ending() == ending
 }
 
@@ -804,10 +710,10 @@ test "however an evening ends, each tally outlasts its first second of keys, and
     for _ in 0..25 {
       player.press("\r sadlnpy{left}{escape}")
       expect player.is_at_tally()
-      player.press("", 1)
+      player.wait(1)
     }
 
-    player.press("", wait)
+    player.wait(wait)
     expect player.is_at_tally()
     player.press("\r")
     expect player.app.level_index == next and not player.is_at_tally()
@@ -817,22 +723,13 @@ test "however an evening ends, each tally outlasts its first second of keys, and
 test "resizing the terminal doesn't start the tally's second again" {
   (ticks_before, size) = each((10, (120, 40)), (25, (79, 24)))
   var player = Player.new()
-  player.wait_for_dark()
-  player.press("", ticks_before)
+  player.skip_to_tally()
+  player.wait(ticks_before)
   player.session.resize(size)
-  player.press("", 25 - ticks_before)
+  player.wait(25 - ticks_before)
   player.session.resize((80, 24))
   player.press("\r")
   expect player.app.level_index == 1
-}
-
-// The column and the line where the screen first has this text.
-fn Player.place_of(edit self, text: Str) -> (Int, Int)? {
-  for y, line in @screen().lines() {
-    if line.cut_text(text) is (before, some(_)) { return (tui.display_width(before), y) }
-  }
-
-  none
 }
 
 test "the game is in the middle of a larger terminal, and an odd cell goes to the right or below" {
@@ -843,10 +740,6 @@ test "the game is in the middle of a larger terminal, and an odd cell goes to th
   expect player.place_of("←↑↓→ row") == (x, y + 23) and player.place_of("🚣") == (x + 36, y + 17)
 }
 
-fn Player.top_line(edit self) -> Text { "{@screen().lines()[0]}" }
-
-fn Player.is_at_menu(edit self) -> Bool { @screen().contains("choose an evening") }
-
 test "the menu's choice stops at the first evening and at the last" {
   var player = Player.at_menu()
   player.press(up)
@@ -856,31 +749,30 @@ test "the menu's choice stops at the first evening and at the last" {
 }
 
 test "the last evening's tally offers to finish, which opens the menu at the first evening" {
-  var player = Player.at_menu()
-  player.press("{down.repeat(4)}\r")
-  player.wait_for_dark()
+  var player = Player.new(4)
+  player.skip_to_tally()
   expect player.screen().contains("enter finish  r again  m menu  q quit")
-  player.press("", 25)
+  player.wait(25)
   player.press("\r")
   expect player.is_at_menu() and player.app.level().title == "Home Water"
 }
 
 test "m opens the menu with the same evening chosen" {
-  var player = Player.at_menu()
-  player.press("{down.repeat(2)}\rpm")
+  var player = Player.new(2)
+  player.press("pm")
   expect player.is_at_menu() and player.app.level().title == "Round the Ravine"
 }
 
 test "the tally's first second starts again if the terminal gets too small during it" {
   var player = Player.new()
-  player.wait_for_dark()
-  player.press("", 10)
+  player.skip_to_tally()
+  player.wait(10)
   player.session.resize((79, 24))
   expect player.screen().words().list().join(" ")
     == "The fjord needs a terminal of 80 by 24, and this one is 79 by 24. Make it larger, or press q to quit."
-  player.press("", 50)
+  player.wait(50)
   player.session.resize((80, 24))
-  player.press("", 20)
+  player.wait(20)
   player.press("\r", 10)
   expect player.is_at_tally()
   player.press("\r")
@@ -902,7 +794,7 @@ test "the voice's gauge is empty only once the voice is gone, and the tally then
   expect player.top_line().contains("Voice ■···········  1")
   player.press("s")
   expect player.top_line().contains("Voice ············  0")
-  player.press("", 25)
+  player.wait(25)
   expect player.screen().contains("Your voice is gone")
   expect player.screen().contains("Voice left: 0 of 30, after 12 calls")
 }
