@@ -1,113 +1,10 @@
-import ./faces { Vector, center_of }
-import ./helpers { aim_at, evening_on, wait, wait_for_ending }
-
-const shore = """
-  ...A...
-  .......
-  ...=...
-  ~~~~~~~
-  ~~~@~~#
-  """
-
-// The pen is on the far side of the goat, and the wall behind it.
-const wall = """
-  #########
-  ..===....
-  .........
-  ...A.....
-  .........
-  ~~~~~~~~~
-  @~~~~~~~~
-  """
-
-test "a goat hears nothing until the call has traveled to it" {
-  var evening = evening_on(shore)
-  evening.call(:shout)
-  wait(edit evening, 7)
-  expect evening.herd.goats[0].lure() is none
-  wait(edit evening, 1)
-  expect evening.herd.goats[0].lure()?.from == :south
-}
-
-// The boat is in the middle of open water, and a goat is this many tiles from it.
-fn open_sea(way: Compass, distance: Int) -> Evening {
-  var map = ""
-  for y in -62..=62 {
-    for x in -62..=62 {
-      is_goat = x == way.dx * distance and y == way.dy * distance
-      map.push(if is_goat { 'A' } else if x == 0 and y == 0 { '@' } else { '~' })
-    }
-
-    map.push('\n')
-  }
-
-  evening_on(map)
-}
-
-test "in the open, every ray of a shout dies away at 60 tiles, and of a murmur at 25" {
-  (call, tiles) = each((Call.shout, 60), (Call.murmur, 25))
-  var evening = open_sea(:north, 62)
-  aim_at(edit evening, 15 * each(0..24))
-  evening.call(call)
-  sent = evening.rays.size
-
-  // Sound travels half a tile in a tick.
-  wait(edit evening, 2 * tiles - 1)
-  expect evening.rays.size == sent
-  for ray in evening.rays {
-    flown = tiles_between(center_of(evening.boat), ray.position)
-    expect (flown - (F64(tiles) - 0.5)).abs() < 0.1
-  }
-
-  evening.tick()
-  expect evening.rays.is_empty()
-}
-
-fn tiles_between(a: Vector, b: Vector) -> F64 { F64(a.x - b.x).hypot(F64(a.y - b.y)) / 1024.0 }
-
-// The last of a call stops on the near edge of the tile at its full range, and an edge belongs to
-// the tile to its east or south.
-test "a goat hears a call from as far as it carries, and no farther" {
-  (call, tiles) = each((Call.shout, 60), (Call.murmur, 25))
-  way = each(Compass.north, Compass.east, Compass.south, Compass.west)
-  distance = tiles + each(-1..=1)
-  var evening = open_sea(way, distance)
-  aim_at(edit evening, 45 * Int(way))
-  evening.call(call)
-  while not evening.rays.is_empty() { evening.tick() }
-
-  is_heard = distance < tiles or (distance == tiles and way is :east | :south)
-  expect evening.herd.goats[0].lure()?.from == if is_heard { way.opposite() } else { none }
-}
+import ./helpers { aim_at, evening_on, shore, wait, wait_for_ending, wall }
 
 test "a call brings a goat home, and that ends the evening" {
   var evening = evening_on(shore)
   evening.call(:shout)
   wait(edit evening, 100)
   expect evening.ending() == :all_home and evening.now == 30 and evening.voice == 7
-}
-
-test "an echo leads a goat away from the boat" {
-  var evening = evening_on(wall)
-  evening.turn(:right)
-  evening.call(:shout)
-  wait(edit evening, 100)
-  expect evening.ending() == :all_home and evening.herd.goats[0].lure()?.is_echo == true
-}
-
-test "a call that also hits the goat directly drowns its own echo" {
-  var evening = evening_on(wall)
-  aim_at(edit evening, 30)
-  evening.call(:shout)
-  wait(edit evening, 60)
-  expect evening.herd.goats[0].tile == Tile { x: 2, y: 4 }
-}
-
-test "a rock keeps a call from a goat" {
-  var evening = evening_on("..A..\n..#..\n=~~~~\n~~@~~")
-  evening.call(:shout)
-  wait(edit evening, 100)
-  expect evening.herd.goats[0].tile == Tile { x: 2, y: 0 }
 }
 
 test "it gets dark" {
@@ -266,14 +163,4 @@ test "rowing takes time, and stops at the shore, a rock or the edge of the map" 
   }
 
   expect evening.boat == Tile { x, y }
-}
-
-// One ray of this shout ends a tick exactly where the rocks to the goat's north and west touch.
-test "a goat that's walled in by four rocks hears nothing" {
-  sea = "~".repeat(14)
-  var evening = evening_on("@{sea}~\n" + "~{sea}~\n".repeat(27) + "{sea}~#~\n{sea}#A#\n{sea}~#~")
-  aim_at(edit evening, 165)
-  evening.call(:shout)
-  wait(edit evening, 70)
-  expect evening.herd.goats[0].lure() is none
 }

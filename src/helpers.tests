@@ -1,6 +1,26 @@
 // Helpers for tests that play an Evening directly. player.tests has those that use the screen.
 import ./evening { Evening, Level }
 
+// A call due north brings the goat home at tick 30.
+pub const shore = """
+  ...A...
+  .......
+  ...=...
+  ~~~~~~~
+  ~~~@~~#
+  """
+
+// The pen is on the far side of the goat, and the wall behind it.
+pub const wall = """
+  #########
+  ..===....
+  .........
+  ...A.....
+  .........
+  ~~~~~~~~~
+  @~~~~~~~~
+  """
+
 pub fn evening_on(map: Str, voice: Size = 10, daylight_seconds: Size = 60) -> Evening {
   Evening.new(Level { title: "", hint: "", voice, daylight_seconds, map })
 }

@@ -1,5 +1,6 @@
 import ./evening { Call }
 import ./fjord { find_mark }
+import ./levels { answering_wall }
 
 const hall = """
   ########◣~
@@ -66,6 +67,22 @@ test "in a wide corner, the face that a ray reaches first reflects it first" {
     (Vector { x: 1100, y: 900 }, Vector { x: -130, y: 490 }, Vector { x: -490, y: -130 }),
   )
   expect Ray { position, velocity, strength: 9 }.advanced(Fjord.new("~◢\n##"))?.velocity == echo
+}
+
+// The face that it meets there belongs to the tile to the north, which it neither leaves nor
+// enters.
+test "a ray that ends a tick on the corner of a rock is reflected, and doesn't go in" {
+  ray = arc(Tile { x: 17, y: 17 }, 15, Call.shout.strength)[81]
+  course = ray.course(Fjord.new(answering_wall.map))
+  expect course[64].position == Vector { x: 32 * 1024, y: 19 * 1024 }
+  expect course[64].reflections == 1 and course[65].reflections == 2
+}
+
+// It meets the flat rock a hundredth of a tile from the islet's slanted face.
+test "a ray that's reflected at the foot of a slant doesn't get past the slant" {
+  ray = arc(Tile { x: 37, y: 17 }, 240, Call.shout.strength)[42]
+  course = ray.course(Fjord.new(answering_wall.map))
+  expect course[8].velocity == Vector { x: -264, y: -439 } and course[8].reflections == 2
 }
 
 // The ray would go in and out of one thin tip, and then into another.
