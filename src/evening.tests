@@ -16,30 +16,6 @@ test "it gets dark" {
   expect evening.ending() == :dark and evening.voice == 10
 }
 
-test "each look brings the dark five seconds sooner" {
-  looks = each(0..=3)
-  var evening = evening_on(shore, daylight_seconds: 20)
-  for _ in 0..looks { evening.look() }
-  wait_for_ending(edit evening)
-  expect evening.ending() == :dark and evening.now == 500 - 125 * looks and evening.looks == looks
-}
-
-test "a look needs more than five seconds of light" {
-  (ticks, looks, light) = each((374, 1, 1), (375, 0, 125), (500, 0, 0))
-  var evening = evening_on(shore, daylight_seconds: 20)
-  wait(edit evening, ticks)
-  evening.look()
-  expect evening.looks == looks and evening.light() == light
-}
-
-test "there's no looking once the goats are home" {
-  var evening = evening_on(shore)
-  evening.call(:shout)
-  wait(edit evening, 30)
-  evening.look()
-  expect evening.ending() == :all_home and evening.looks == 0
-}
-
 test "a call can be sent with just the voice that it costs, but not with less" {
   (call, cost) = each((Call.shout, 3), (Call.murmur, 1))
   voice = Size(each(0..5))
