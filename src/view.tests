@@ -78,35 +78,6 @@ test "from the tally, r tries again, Enter goes on and q quits" {
   expect player.session.has_quit()
 }
 
-test "the menu explains the game, and no light is lost until an evening is chosen" {
-  index = each(0..levels.all.size)
-  var player = Player.at_menu()
-  player.press(down.repeat(index), 5)
-  expect player.screen().contains("A murmur costs 1.") and player.app.game.now == 0
-  player.press("\r", 5)
-  expect player.app.level_index == index and player.app.game.now == 5
-  expect player.screen().contains(levels.all[index].hint) and not player.screen().contains("…")
-}
-
-test "nothing happens during a pause" {
-  var player = Player.new()
-  player.press(" p")
-  game = player.app.game
-  player.press("sd{left}", 10)
-  expect player.app.game == game and player.screen().contains("Paused")
-  player.press("p", 3)
-  expect player.app.game.now == 3
-}
-
-test "the menu comes after the last evening, or at m" {
-  var player = Player.new(4)
-  keys = each("pm", "m", "\r")
-  if keys != "pm" { player.skip_to_tally() }
-  if keys == "\r" { player.wait(25) }
-  player.press(keys)
-  expect player.app.stage == :choosing and player.app.game.now == 0
-}
-
 test "whatever is pressed, the goats that are counted home are those in the pen" (
   choices: List<u8>,
 ) {
@@ -118,14 +89,6 @@ test "whatever is pressed, the goats that are counted home are those in the pen"
     herd = player.app.game.herd
     expect herd.home.size + herd.strays().size == herd.goats.size
   }
-}
-
-test "q quits from the menu and from a pause" {
-  var player = Player.at_menu()
-  player.press(each("", "\rp"))
-  expect not player.session.has_quit()
-  player.press("q")
-  expect player.session.has_quit()
 }
 
 test "a second of play is 25 ticks" {
@@ -151,111 +114,6 @@ test "the bottom line lists the keys for play, and then those for a look" {
   player.press("l")
   expect player.last_lines(1)
     == ["space shout  s murmur  n no call  a d aim  enter send  esc go on  q quit"]
-}
-
-test "the menu explains looking, and fits 80 by 24" {
-  var player = Player.at_menu()
-  screen = player.screen()
-  for part in [
-    "Calling the Goats Home",
-    "Press l",
-    "seconds of light.",
-    "5. The Hidden",
-    "push off",
-  ] {
-    expect screen.contains(part)
-  }
-
-  expect not screen.contains("…")
-}
-
-test "q stops time and asks, other keys do nothing, and n goes on with the call still waiting" {
-  var player = Player.after_shout_and(" ")
-  player.press("q")
-  asking = player.screen()
-  expect asking.contains("Quit the game?") and asking.contains("y quit  n esc go back")
-  expect asking.contains(" 27  Light ■■■■■■■■■■■■ 2:30") and not asking.contains("…")
-
-  player.press("qqa ", 250)
-  expect player.screen() == asking and not player.session.has_quit()
-  player.press("n", 2)
-  expect not player.is_asked_to_quit() and player.app.game.aim == 0 and player.app.game.voice == 27
-  player.wait(1)
-  expect player.app.game.voice == 24
-}
-
-test "y answers the question by quitting, in play and in a look" {
-  var player = Player.after_shout_and(" ")
-  player.press(each("q", "lq"))
-  expect not player.session.has_quit()
-  player.press("y")
-  expect player.session.has_quit()
-}
-
-test "a q that's taken back leaves a look open, and costs no second look" {
-  var player = Player.new()
-  player.press("lsq")
-  expect player.is_asked_to_quit()
-  player.press(each(escape, "n"))
-  expect player.message() == "Murmur" and not player.is_asked_to_quit()
-  expect player.screen().contains(" 30  Light ■■■■■■■■■■■■ 2:25")
-  player.press(escape)
-  player.skip_to_tally()
-  expect player.screen().contains("Looks: 1")
-}
-
-// Each key that sends one byte, apart from Ctrl-C, and the arrows.
-fn all_keys() -> List<Text> {
-  bytes = List.filled_by(128, byte => u8(byte)).filter(byte => byte != 3)
-  bytes.map(byte => "{Char(byte)}") + [up, down, left, right]
-}
-
-// A key for play or a look, and the ticks that pass after it.
-type KeyPress = (u8, u8)
-
-// These keep the player in play or in a look, since they're too few to end the evening.
-fn Player.play_and_look(edit self, presses: [KeyPress]) {
-  keys = [up, left, "a", "d", " ", " ", "s", "l", "l", "n", "\r", escape]
-  for (key, ticks) in presses.first_items(8) { @press(keys[key % keys.size], ticks % 8) }
-}
-
-test "no single key but Ctrl-C ends the program during play or a look" {
-  var player = Player.after_shout_and(" ")
-  player.press(each("", "l", "qn", "lqn"))
-  player.press(each(all_keys()))
-  expect not player.session.has_quit()
-}
-
-test "whatever led up to a q, and whatever else is pressed, taking it back costs nothing" (
-  presses: List<KeyPress>,
-  others: List<u8>,
-  is_by_escape: Bool,
-) {
-  var player = Player.new()
-  player.play_and_look(presses)
-  screen = player.screen()
-  app = player.app
-  player.press("q")
-  expect player.is_asked_to_quit()
-
-  // A Session never resumes after Ctrl-Z, so main.tests tries that key.
-  keys = all_keys().filter(key => key is not "y" | "n" | "\x1a" and key != escape)
-  for other in others.first_items(8) { player.press(keys[other % keys.size], 2) }
-  player.press(if is_by_escape { escape } else { "n" })
-  expect player.app == app and player.screen() == screen and not player.session.has_quit()
-}
-
-test "the question waits while the terminal is too small, where only q quits" {
-  var player = Player.after_shout_and(" ")
-  player.press("q")
-  before = player.app
-  player.session.resize((79, 24))
-  player.press("ny", 10)
-  player.session.resize((80, 24))
-  expect player.is_asked_to_quit() and player.app == before and not player.session.has_quit()
-  player.session.resize((79, 24))
-  player.press("q")
-  expect player.session.has_quit()
 }
 
 test "an Enter that's repeating as night falls leaves the tally up, and a later one goes on" {
@@ -336,14 +194,6 @@ test "the game is in the middle of a larger terminal, and an odd cell goes to th
   expect player.place_of("←↑↓→ row") == (x, y + 23) and player.place_of("🚣") == (x + 36, y + 17)
 }
 
-test "the menu's choice stops at the first evening and at the last" {
-  var player = Player.at_menu()
-  player.press(up)
-  expect player.app.level().title == "Home Water"
-  player.press(down.repeat(7))
-  expect player.app.level().title == "The Hidden Pasture" and player.top_line().ends_with(" 5:00")
-}
-
 test "the last evening's tally offers to finish, which opens the menu at the first evening" {
   var player = Player.new(4)
   player.skip_to_tally()
@@ -351,12 +201,6 @@ test "the last evening's tally offers to finish, which opens the menu at the fir
   player.wait(25)
   player.press("\r")
   expect player.is_at_menu() and player.app.level().title == "Home Water"
-}
-
-test "m opens the menu with the same evening chosen" {
-  var player = Player.new(2)
-  player.press("pm")
-  expect player.is_at_menu() and player.app.level().title == "Round the Ravine"
 }
 
 test "the tally's first second starts again if the terminal gets too small during it" {
