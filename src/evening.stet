@@ -177,6 +177,25 @@ pub fn Evening.is_still(self) -> Bool {
 // The stroke is taken as soon as the oars are ready.
 pub fn Evening.row(edit self, way: Compass) { @wanted_stroke = way }
 
+// Returns the stroke that's wanted, if the oars are ready for it by this tick.
+fn Evening.stroke_due_by(self, tick: Int) -> Compass? {
+  if @next_stroke_at <= tick { @wanted_stroke } else { none }
+}
+
+// Returns where the boat is by this tick, if no other stroke is asked for. Both a tick and a look
+// go by this, so a look can't be wrong about where a waiting call would go from.
+fn Evening.boat_at(self, tick: Int) -> Tile {
+  way = @stroke_due_by(tick) else return @boat
+  if @herd.fjord.at(@boat.toward(way)) is :water { @boat.toward(way) } else { @boat }
+}
+
+fn Evening.take_due_stroke(edit self) {
+  if @stroke_due_by(@now) is none { return }
+  @boat = @boat_at(@now)
+  @wanted_stroke = none
+  @next_stroke_at = @now + stroke_ticks
+}
+
 pub fn Evening.turn(edit self, turn: Turn) {
   @aim = (@aim + if turn is :right { turn_degrees } else { -turn_degrees }).floor_mod(360)
 }
@@ -237,13 +256,7 @@ pub fn Evening.press(edit self, call: Call) {
 // Makes a waiting call go as it would if no more keys were pressed, so that a look can promise it.
 pub fn Evening.fix_waiting_call(edit self) {
   waiting = @waiting else return
-  boat = if @next_stroke_at <= @next_call_at { @boat_after_stroke() } else { @boat }
-  @waiting = Waiting { ..waiting, fixed: Stance { boat, aim: @aim } }
-}
-
-fn Evening.boat_after_stroke(self) -> Tile {
-  way = @wanted_stroke else return @boat
-  if @herd.fjord.at(@boat.toward(way)) is :water { @boat.toward(way) } else { @boat }
+  @waiting = Waiting { ..waiting, fixed: Stance { boat: @boat_at(@next_call_at), aim: @aim } }
 }
 
 pub fn Evening.can_look(self) -> Bool {
@@ -282,7 +295,7 @@ pub spec fn is_next(before: Evening, after: Evening) -> Bool {
   waiting = if is_cut_off(after.herd, after.now, after.dark_at) { none } else { before.waiting }
   after.now == before.now + 1
     and after.dark_at == before.dark_at
-    and advanced(before.herd, flown, after.now) == some(after.herd)
+    and after.herd == herd_after(before.herd, flown, after.now)
     and if waiting is some(due) and after.now == before.next_call_at {
       from = due.fixed else Stance { boat: after.boat, aim: after.aim }
       after.waiting is none
@@ -300,7 +313,7 @@ pub spec fn is_next(before: Evening, after: Evening) -> Bool {
 }
 
 // Herd.advance, in a form that a claim can call.
-fn advanced(take herd: Herd, rays: [Ray], now: Size) -> Herd? {
+fn herd_after(take herd: Herd, rays: [Ray], now: Size) -> Herd {
   herd.advance(rays, now)
   herd
 }
@@ -316,9 +329,15 @@ pub fn Evening.tick(edit self) {
   claim every i, goat in old @herd.goats { goat.trail.is_prefix_of(@herd.goats[i].trail) }
   claim if (old self).is_still() { @is_still() and @herd.goats == old @herd.goats }
 
-  held = @waiting.take()
+  if @ending() is not none { return }
+
+  // Evening's claims let a call wait only until it's due or the evening ends, and they have to hold
+  // whenever a method is called. So the call is set aside until it's known whether it still waits.
+  set_aside = @waiting.take()
   @advance()
-  waiting = held else return
+  @take_due_stroke()
+
+  waiting = set_aside else return
   if @ending() is not none { return }
   if @now < @next_call_at {
     @waiting = waiting
@@ -327,48 +346,16 @@ pub fn Evening.tick(edit self) {
   }
 }
 
-// Moves the rays, the goats and the boat on by a tick.
+// Moves the time, the rays and the goats on by a tick.
 fn Evening.advance(edit self) {
-  proved require @waiting is none
+  proved require @waiting is none and @ending() is none
 
-  claim @voice == old @voice and @herd.goats.size == old @herd.goats.size
-
-  // Nothing moves once the evening is over.
-  claim if (old self).ending() is not none { self == old self }
-
-  // Until then, the goats respond to the calls where those now are.
-  claim if (old self).ending() is none {
-    @now == old @now + 1 and every i, goat in @herd.goats {
-      has_responded(@herd.fjord, (old @herd).goats[i], goat, @rays, @now)
-    }
+  // The goats respond to the calls where those now are.
+  claim every i, goat in @herd.goats {
+    has_responded(@herd.fjord, (old @herd).goats[i], goat, @rays, @now)
   }
 
-  // No sound comes from nowhere: each ray is one from before, a tick later.
-  claim if (old self).ending() is none {
-    every ray in @rays {
-      any earlier in old @rays { earlier.advanced(@herd.fjord) == some(ray) }
-    }
-  }
-
-  // Nor is any dropped, doubled or put out of order.
-  claim if (old self).ending() is none {
-    @rays == (old @rays).filter_map(ray => ray.advanced(@herd.fjord))
-  }
-
-  claim if (old self).ending() is none { advanced(old @herd, @rays, @now) == some(@herd) }
-
-  // No step is ever taken off a trail, and once all is still, it stays so.
-  claim every i, goat in old @herd.goats { goat.trail.is_prefix_of(@herd.goats[i].trail) }
-  claim if (old self).is_still() { @is_still() and @herd.goats == old @herd.goats }
-
-  if @ending() is not none { return }
   @now += 1
   @rays = @rays.filter_map(ray => ray.advanced(@herd.fjord))
   @herd.advance(@rays, @now)
-
-  if @now >= @next_stroke_at and @wanted_stroke is not none {
-    @boat = @boat_after_stroke()
-    @wanted_stroke = none
-    @next_stroke_at = @now + stroke_ticks
-  }
 }
