@@ -30,8 +30,8 @@ pub table Call | cost: Size | strength: Strength | title: Str {
 // Where a call goes from, and which way.
 pub data Stance { boat: Tile, aim: Bearing }
 
-// A call that was asked for early. It follows the boat and the aim, unless a look has fixed them.
-pub data Waiting { call: Call, fixed: Stance? = none }
+// A call that was asked for early. It follows the boat and the aim, unless a look has pinned them.
+pub data Waiting { call: Call, pinned: Stance? = none }
 
 pub type Turn = left | right
 
@@ -73,7 +73,7 @@ pub type Evening {
   claim if @waiting is some(waiting) {
     @now < @next_call_at and waiting.call.cost <= @voice and not is_cut_off(@herd, @now, @dark_at)
   }
-  claim if @waiting?.fixed is some(stance) { @herd.fjord.at(stance.boat) is :water }
+  claim if @waiting?.pinned is some(stance) { @herd.fjord.at(stance.boat) is :water }
   claim if @calls.is_empty() { @next_call_at == 0 }
   // Nothing tops up the voice, takes back a call, puts off the dark or moves the land.
   claim every method {
@@ -93,8 +93,8 @@ pub type Evening {
   }
   claim every method except [look] { @dark_at == old @dark_at }
   // Nothing else stops a waiting call from following the boat and the aim.
-  claim every method except [fix_waiting_call] {
-    @waiting?.fixed is none or @waiting == old @waiting
+  claim every method except [pin_waiting_call] {
+    @waiting?.pinned is none or @waiting == old @waiting
   }
   // Two calls are never less than 0.6 seconds apart. Each sets the earliest time for the next.
   claim every method {
@@ -209,6 +209,7 @@ pub fn Evening.refusal(self, call: Call) -> Refusal? {
 
 pub fn Evening.can_call(self, call: Call) -> Bool { @ending() is none and @refusal(call) is none }
 
+// Sends the call now or not at all. Enter in a look does this, since the look showed it going now.
 pub fn Evening.call(edit self, call: Call) {
   claim if (old self).can_call(call) {
     @calls == old @calls + [call] and @rays == old @rays + sound.arc(@boat, @aim, call.strength)
@@ -230,16 +231,19 @@ fn Evening.call_from(edit self, call: Call, from: Stance) {
   @next_call_at = @now + breath_ticks
 }
 
-// Sends the call, or lets it wait if it's only a moment early.
+// The next call may go 600 ms after the last. Before the first call, this is 600 or more.
+spec fn ms_since_last_call(game: Evening) -> Int {
+  600 - (game.next_call_at - game.now) * 1000 / ticks_per_second
+}
+
+// Space and s do this in play. Unlike `call`, it lets a call wait if it's only a moment early.
 pub fn Evening.press(edit self, call: Call) {
   spec before = old self
-  spec early = before.next_call_at - before.now
-  claim if before.ending() is not none
-      or before.voice < call.cost
-      or 10 * early > 4 * ticks_per_second {
+  spec since_call = ms_since_last_call(before)
+  claim if before.ending() is not none or before.voice < call.cost or since_call < 200 {
     self == before
-  } else if early > 0 {
-    self == Evening { ..before, waiting: Waiting { call, fixed: none } }
+  } else if since_call < 600 {
+    self == Evening { ..before, waiting: Waiting { call, pinned: none } }
   } else {
     @calls == before.calls + [call] and @rays == before.rays + sound.arc(@boat, @aim, call.strength)
   }
@@ -253,10 +257,11 @@ pub fn Evening.press(edit self, call: Call) {
   }
 }
 
-// Makes a waiting call go as it would if no more keys were pressed, so that a look can promise it.
-pub fn Evening.fix_waiting_call(edit self) {
+// Pins a waiting call to the place and the aim that it would have if no more keys were pressed, so
+// that a look can promise it.
+pub fn Evening.pin_waiting_call(edit self) {
   waiting = @waiting else return
-  @waiting = Waiting { ..waiting, fixed: Stance { boat: @boat_at(@next_call_at), aim: @aim } }
+  @waiting = Waiting { ..waiting, pinned: Stance { boat: @boat_at(@next_call_at), aim: @aim } }
 }
 
 pub fn Evening.can_look(self) -> Bool {
@@ -285,11 +290,11 @@ pub fn Evening.look(edit self) {
   if not @can_look() { return }
   @dark_at -= look_ticks
   @looks += 1
-  if edit @waiting is some(waiting) { waiting.fixed = none }
+  if edit @waiting is some(waiting) { waiting.pinned = none }
 }
 
 // All that a tick does to the calls and the goats. The boat and the aim have no part in it, except
-// where a waiting call that isn't fixed goes from.
+// where a waiting call that isn't pinned goes from.
 pub spec fn is_next(before: Evening, after: Evening) -> Bool {
   flown = before.rays.filter_map(ray => ray.advanced(before.herd.fjord))
   waiting = if is_cut_off(after.herd, after.now, after.dark_at) { none } else { before.waiting }
@@ -297,7 +302,7 @@ pub spec fn is_next(before: Evening, after: Evening) -> Bool {
     and after.dark_at == before.dark_at
     and after.herd == herd_after(before.herd, flown, after.now)
     and if waiting is some(due) and after.now == before.next_call_at {
-      from = due.fixed else Stance { boat: after.boat, aim: after.aim }
+      from = due.pinned else Stance { boat: after.boat, aim: after.aim }
       after.waiting is none
         and after.rays == flown + sound.arc(from.boat, from.aim, due.call.strength)
         and after.calls == before.calls + [due.call]
@@ -342,7 +347,7 @@ pub fn Evening.tick(edit self) {
   if @now < @next_call_at {
     @waiting = waiting
   } else {
-    @call_from(waiting.call, waiting.fixed else @stance())
+    @call_from(waiting.call, waiting.pinned else @stance())
   }
 }
 

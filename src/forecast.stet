@@ -62,10 +62,10 @@ pub fn Forecast.new(game: Evening, call: Call?) -> Forecast {
   Forecast { walks, ending: future.ending(), course: proof_only(course) }
 }
 
-// A waiting call is fixed, or rowing and aiming could change what follows.
+// A waiting call is pinned, or rowing and aiming could change what follows.
 pub fn after_call(take game: Evening, call: Call?) -> Evening {
   if call is some(sent) { game.call(sent) }
-  game.fix_waiting_call()
+  game.pin_waiting_call()
   game
 }
 

@@ -115,7 +115,7 @@ test "it foresees a nightfall that the look's cost brings before a waiting call"
 }
 
 // The oars may be ready before the call is due, just as it is, or after.
-test "fixing a waiting call changes nothing if no more keys are pressed" {
+test "pinning a waiting call changes nothing if no more keys are pressed" {
   (first_stroke_at, look_at) = (each(8..=12), each(13, 14))
   var game = aimed(home_water, 180)
   game.call(:shout)
@@ -124,23 +124,23 @@ test "fixing a waiting call changes nothing if no more keys are pressed" {
   game.row(:east)
   wait_until(edit game, look_at)
   game.row(:north)
-  var fixed = after_call(game, none)
+  var pinned = after_call(game, none)
   wait_until(edit game, 15)
-  wait_until(edit fixed, 15)
-  expect fixed == game and game.calls.size == 2
+  wait_until(edit pinned, 15)
+  expect pinned == game and game.calls.size == 2
 }
 
-test "a fixed call follows the aim again once it's replaced, or there's another look" {
+test "a pinned call follows the aim again once it's replaced, or there's another look" {
   var game = shout_waiting_in_still_air()
-  var fixed = after_call(game, none)
+  var pinned = after_call(game, none)
   if each(true, false) {
     game.look()
-    fixed.look()
+    pinned.look()
   } else {
-    fixed.press(:shout)
+    pinned.press(:shout)
   }
 
-  expect fixed == game
+  expect pinned == game
 }
 
 // At tick 90, Clover follows the first shout's echo into the second shout.

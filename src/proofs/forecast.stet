@@ -13,7 +13,7 @@ pub fn is_borne_out(game: Evening, call: Call?, events: [Event]) -> ProofOnly<Bo
   var real = after_call(game, call)
   for event in events {
     invariant is_on_course(real, shown.course)
-    invariant if real.waiting is some(waiting) { waiting.fixed is not none }
+    invariant if real.waiting is some(waiting) { waiting.pinned is not none }
 
     match event {
       :tick => real.tick()
