@@ -108,7 +108,7 @@ pub fn Goat.listen(edit self, rays: [Ray], now: Size) {
 }
 
 fn Goat.hear(edit self, ray: Ray, now: Size) {
-  is_echo = ray.reflections > 0
+  is_echo = ray.is_echo()
   @memory.push(Arrival { from: ray.comes_from(), strength: ray.strength, is_echo, tick: now })
 }
 

@@ -5,14 +5,13 @@ import extra/tui { Frame, Style }
 import ./evening { Call, Evening, ticks_per_second }
 import ./faces { Vector, tile_size }
 import ./forecast { Walk }
-import ./goat { Arrival, Goat, Step }
+import ./goat { Goat, Step }
 import ./grid { Compass, Tile }
 import ./levels { map_height, map_width }
 import ./scenery { Patch, Percent, Rgb }
 import ./sound { Ray }
+import ./tint { tint_for }
 
-pub const direct_color = Rgb(255, 230, 110)
-pub const echo_color = Rgb(255, 150, 230)
 const white = Rgb(255, 255, 255)
 
 // A braille character has two columns of four dots. This has each one's bit, by row and column.
@@ -29,10 +28,6 @@ pub table arrow(way: Compass) -> Str {
   :southwest => "↙"
   :west      => "←"
   :northwest => "↖"
-}
-
-pub fn lure_color(arrival: Arrival) -> Rgb {
-  if arrival.is_echo { echo_color } else { direct_color }
 }
 
 pub fn draw(edit frame: Frame, game: Evening, palette: ColorSupport, walks: [Walk] = []) {
@@ -113,7 +108,7 @@ fn draw_aim(edit frame: Frame, game: Evening, palette: ColorSupport) {
 
   // Where an echo comes back the same way, the direct call is drawn over it.
   for ray in reverse aim_dots(game, rays[rays.size / 2], 1) {
-    draw_in_air(edit frame, game, palette, ray.position, "•", ray_color(ray), 80)
+    draw_in_air(edit frame, game, palette, ray.position, "•", tint_for(ray.is_echo()).on_map, 80)
   }
 }
 
@@ -127,10 +122,6 @@ fn aim_dots(game: Evening, start: Ray, max_reflections: Int) -> List<Ray> {
       ray => ray.reflections <= max_reflections
         and not scenery.shows_cliff(fjord, ray.position.tile())
     )
-}
-
-fn ray_color(ray: Ray) -> Rgb {
-  if ray.reflections > 0 { echo_color } else { direct_color }
 }
 
 // Each ray is a braille dot. A cell has only one color, so its strongest ray chooses that.
@@ -151,7 +142,7 @@ fn draw_calls(edit frame: Frame, game: Evening, palette: ColorSupport) {
       palette,
       ray.position,
       "{dots}",
-      ray_color(ray),
+      tint_for(ray.is_echo()).on_map,
       min(50 + ray.strength, 100),
     )
   }
@@ -177,11 +168,15 @@ fn draw_trail_tile(edit frame: Frame, game: Evening, steps: [Step], finishers: [
   }
 
   tile = first.to
-  style = style_on(game, tile, lure_color(first.lure))
+  style = style_on(game, tile, tint_for(first.lure.is_echo).on_map)
   frame.put(2 * tile.x, tile.y, mark, Style { ..style, underline: not finishers.is_empty() })
   match steps.last_where(step => step.lure.is_echo != first.lure.is_echo)?.lure {
-    some(lure) =>
-      frame.put(2 * tile.x + 1, tile.y, arrow(lure.from), style_on(game, tile, lure_color(lure)))
+    some(lure) => frame.put(
+      2 * tile.x + 1,
+      tile.y,
+      arrow(lure.from),
+      style_on(game, tile, tint_for(lure.is_echo).on_map),
+    )
     none => frame.put(2 * tile.x + 1, tile.y, " ", style)
   }
 }
@@ -230,8 +225,13 @@ fn draw_label(edit frame: Frame, game: Evening, place: Tile, crowd: [Goat]) {
   stray = crowd[crowd.size - 1]
   who = if crowd.size > 1 { "{crowd.size}" } else { "{stray.name.initial}" }
   match stray.lure() {
-    some(arrival) =>
-      draw_on_tile(edit frame, game, place, "{who}{arrow(arrival.from)}", lure_color(arrival))
+    some(arrival) => draw_on_tile(
+      edit frame,
+      game,
+      place,
+      "{who}{arrow(arrival.from)}",
+      tint_for(arrival.is_echo).on_map,
+    )
     none => draw_on_tile(edit frame, game, place, "{who} ", white)
   }
 }

@@ -1,6 +1,10 @@
 import colors { ColorSupport }
 import ./forecast { Forecast }
 import ./helpers { aim_at, aimed, evening_on, wait }
+import ./tint { Tint }
+
+const direct_color = Tint.direct.on_map
+const echo_color = Tint.echo.on_map
 
 fn picture(game: Evening, palette: ColorSupport = :true_color) -> Frame {
   var frame = Frame.new((80, 20))

@@ -54,6 +54,8 @@ pub fn arc(from: Tile, aim: Bearing, strength: Strength) -> List<Ray> {
   })
 }
 
+pub fn Ray.is_echo(self) -> Bool { @reflections > 0 }
+
 // The way that a listener has to turn to face this ray.
 pub fn Ray.comes_from(self) -> Compass {
   claim if @velocity.x != 0 or @velocity.y != 0 { points_along(result, -@velocity.x, -@velocity.y) }

@@ -7,6 +7,7 @@ import ./forecast { Walk }
 import ./goat { Goat, Name }
 import ./scene
 import ./tally
+import ./tint { tint_for }
 
 const gauge_columns = 12
 
@@ -48,8 +49,10 @@ pub fn goat_status(game: Evening, goat: Goat) -> Run {
     none => ("grazes", :usual)
     some(arrival) if not fjord.can_walk(goat.tile, arrival.from) =>
       ("{scene.arrow(arrival.from)} stops", :red)
-    some(arrival) if arrival.is_echo => ("{scene.arrow(arrival.from)} echo", :magenta)
-    some(arrival) => ("{scene.arrow(arrival.from)} call", :yellow)
+    some(arrival) => (
+      "{scene.arrow(arrival.from)} {if arrival.is_echo { "echo" } else { "call" }}",
+      tint_for(arrival.is_echo).in_text,
+    )
   }
 
   named_status(goat.name, doing, color)
@@ -60,10 +63,7 @@ pub fn walk_status(fjord: Fjord, walk: Walk) -> Run {
     none if fjord.at(walk.finish) is :pen => ("home", :green)
     none => ("stays", :usual)
     _ if fjord.at(walk.finish) is :pen => ("→ pen", :green)
-    some(last) => (
-      walk.steps.size.with_noun("step", "steps"),
-      if last.lure.is_echo { :magenta } else { :yellow },
-    )
+    some(last) => (walk.steps.size.with_noun("step", "steps"), tint_for(last.lure.is_echo).in_text)
   }
 
   named_status(walk.name, doing, color)
