@@ -8,11 +8,21 @@ import ./forecast { Walk }
 import ./goat { Goat, Step }
 import ./grid { Compass, Tile }
 import ./levels { map_height, map_width }
-import ./scenery { Patch, Percent, Rgb }
+import ./scenery { Backdrop, Percent, Rgb }
 import ./sound { Ray }
 import ./tint { tint_for }
 
 const white = Rgb(255, 255, 255)
+
+// A mark that's drawn in the air. `glow` is the share of its color that's ink, and the rest is the
+// ground's.
+data Dot { position: Vector, mark: Str, ink: Rgb, glow: Percent }
+
+const aim_middle_glow = 80
+const aim_side_glow = 55
+
+// A call fades toward this glow as its strength runs out.
+const spent_call_glow = 50
 
 // A braille character has two columns of four dots. This has each one's bit, by row and column.
 const dot_bits: [[u32; 2]; 4] = [[0x01, 0x08], [0x02, 0x10], [0x04, 0x20], [0x40, 0x80]]
@@ -31,40 +41,37 @@ pub table arrow(way: Compass) -> Str {
 }
 
 pub fn draw(edit frame: Frame, game: Evening, palette: ColorSupport, walks: [Walk] = []) {
-  for y in 0..map_height {
-    for x in 0..map_width {
-      tile = Tile { x, y }
-      patch = patch_at(game, tile)
-
-      // With 16 colors, a fence that's dimmed by the dusk would be rounded to its ground's color.
-      stays_lit = palette is :ansi16 and game.herd.fjord.at(tile) is :pen
-      ink = if stays_lit { scenery.fence } else { patch.ink }
-      frame.put(2 * x, y, patch.marks, Style {
-        color: ink.color(),
-        background: patch.paper.color(),
-      })
-    }
-  }
-
-  if game.ending() is none { draw_aim(edit frame, game, palette) }
-  draw_calls(edit frame, game, palette)
-  draw_trails(edit frame, game, walks)
-  draw_goats(edit frame, game)
-  draw_on_tile(edit frame, game, game.boat, "🚣", white)
+  backdrop = backdrop_of(game, palette)
+  draw_scenery(edit frame, backdrop)
+  if game.ending() is none { draw_aim(edit frame, backdrop, game) }
+  draw_calls(edit frame, backdrop, game.rays)
+  draw_trails(edit frame, backdrop, walks)
+  draw_goats(edit frame, backdrop, game)
+  draw_on_tile(edit frame, backdrop, game.boat, "🚣", white)
 }
 
 // The light fades in steps, so that most frames leave the scenery as it was.
-fn patch_at(game: Evening, tile: Tile) -> Patch {
+fn backdrop_of(game: Evening, palette: ColorSupport) -> Backdrop {
   dusk = Percent((game.full_light - game.light()) * 20 / game.full_light * 5)
-  scenery.patch_at(game.herd.fjord, tile, game.now / ticks_per_second, dusk)
+  Backdrop { fjord: game.herd.fjord, swell: game.now / ticks_per_second, dusk, palette }
 }
 
-fn style_on(game: Evening, tile: Tile, ink: Rgb) -> Style {
-  Style { color: ink.color(), background: patch_at(game, tile).paper.color(), bold: true }
+fn draw_scenery(edit frame: Frame, backdrop: Backdrop) {
+  for y in 0..map_height {
+    for x in 0..map_width {
+      patch = backdrop.patch_at(Tile { x, y })
+      style = Style { color: patch.ink.color(), background: patch.paper.color() }
+      frame.put(2 * x, y, patch.marks, style)
+    }
+  }
 }
 
-fn draw_on_tile(edit frame: Frame, game: Evening, tile: Tile, marks: Str, ink: Rgb) {
-  frame.put(2 * tile.x, tile.y, marks, style_on(game, tile, ink))
+fn style_on(backdrop: Backdrop, tile: Tile, ink: Rgb) -> Style {
+  Style { color: ink.color(), background: backdrop.patch_at(tile).paper.color(), bold: true }
+}
+
+fn draw_on_tile(edit frame: Frame, backdrop: Backdrop, tile: Tile, marks: Str, ink: Rgb) {
+  frame.put(2 * tile.x, tile.y, marks, style_on(backdrop, tile, ink))
 }
 
 fn cell_of(point: Vector) -> (Int, Int) { (point.x.floor_div(tile_size / 2), point.tile().y) }
@@ -77,39 +84,35 @@ table faintest_glow(palette: ColorSupport) -> Percent {
   else        => 100
 }
 
-// Draws in the cell that has this point, unless that would nick the outline of the rock.
-fn draw_in_air(
-  edit frame: Frame,
-  game: Evening,
-  palette: ColorSupport,
-  point: Vector,
-  mark: Str,
-  ink: Rgb,
-  glow: Percent,
-) {
-  if game.herd.fjord.at(point.tile()) is :rock | :slant(_) | :beyond { return }
-  paper = patch_at(game, point.tile()).paper
-  (column, row) = cell_of(point)
-  frame.put(column, row, mark, Style {
-    color: paper.mixed(ink, max(glow, faintest_glow(palette))).color(),
-    background: paper.color(),
-  })
+// Draws in the cell that has the dot's position, unless that would nick the outline of the rock.
+fn draw_dot(edit frame: Frame, backdrop: Backdrop, dot: Dot) {
+  tile = dot.position.tile()
+  if backdrop.fjord.at(tile) is :rock | :slant(_) | :beyond { return }
+  paper = backdrop.patch_at(tile).paper
+  color = paper.mixed(dot.ink, max(dot.glow, faintest_glow(backdrop.palette)))
+  (column, row) = cell_of(dot.position)
+  frame.put(column, row, dot.mark, Style { color: color.color(), background: paper.color() })
 }
 
 // Dots show where the middle of a shout would go, as far as the end of its first echo. Fainter ones
 // show its sides, so that the player can tell which goats would hear it directly.
-fn draw_aim(edit frame: Frame, game: Evening, palette: ColorSupport) {
+fn draw_aim(edit frame: Frame, backdrop: Backdrop, game: Evening) {
   rays = sound.arc(game.boat, game.aim, Call.shout.strength)
   for side in [rays[0], rays[rays.size - 1]] {
     for ray in aim_dots(game, side, 0) {
-      draw_in_air(edit frame, game, palette, ray.position, "·", white, 55)
+      dot = Dot { position: ray.position, mark: "·", ink: white, glow: aim_side_glow }
+      draw_dot(edit frame, backdrop, dot)
     }
   }
 
   // Where an echo comes back the same way, the direct call is drawn over it.
   for ray in reverse aim_dots(game, rays[rays.size / 2], 1) {
-    draw_in_air(edit frame, game, palette, ray.position, "•", tint_for(ray.is_echo()).on_map, 80)
+    draw_dot(edit frame, backdrop, tinted_dot(ray, "•", aim_middle_glow))
   }
+}
+
+fn tinted_dot(ray: Ray, mark: Str, glow: Percent) -> Dot {
+  Dot { position: ray.position, mark, ink: tint_for(ray.is_echo()).on_map, glow }
 }
 
 // There are none on a cliff, where a dot would look like a gap.
@@ -125,9 +128,9 @@ fn aim_dots(game: Evening, start: Ray, max_reflections: Int) -> List<Ray> {
 }
 
 // Each ray is a braille dot. A cell has only one color, so its strongest ray chooses that.
-fn draw_calls(edit frame: Frame, game: Evening, palette: ColorSupport) {
+fn draw_calls(edit frame: Frame, backdrop: Backdrop, rays: [Ray]) {
   var cells = Map<(Int, Int), (u32, Ray)>()
-  for ray in game.rays {
+  for ray in rays {
     edit cell = cells.get_or_insert(cell_of(ray.position), (blank_braille, ray))
     dot_row = ray.position.y.floor_div(dot_size).floor_mod(4)
     cell.0 |= dot_bits[dot_row][ray.position.x.floor_div(dot_size).floor_mod(2)]
@@ -135,31 +138,24 @@ fn draw_calls(edit frame: Frame, game: Evening, palette: ColorSupport) {
   }
 
   for _, (code, ray) in cells {
-    dots = Char.of(code) else panic("every set of dots is a character")
-    draw_in_air(
-      edit frame,
-      game,
-      palette,
-      ray.position,
-      "{dots}",
-      tint_for(ray.is_echo()).on_map,
-      min(50 + ray.strength, 100),
-    )
+    braille = "{Char.of(code) else panic("every set of dots is a character")}"
+    glow = min(spent_call_glow + ray.strength, 100)
+    draw_dot(edit frame, backdrop, tinted_dot(ray, braille, glow))
   }
 }
 
 // A trail is made of arrows, so that it can be told from the aim's dots even without color.
-fn draw_trails(edit frame: Frame, game: Evening, walks: [Walk]) {
+fn draw_trails(edit frame: Frame, backdrop: Backdrop, walks: [Walk]) {
   for tile, steps in walks.flat_map(walk => copy walk.steps).group_by(step => step.to) {
     finishers = walks.filter(walk => walk.finish == tile and not walk.steps.is_empty())
-    draw_trail_tile(edit frame, game, steps, finishers)
+    draw_trail_tile(edit frame, backdrop, steps, finishers)
   }
 }
 
 // The first cell shows who finishes on this tile, underlined so that a count isn't taken for a
 // label, or else a step onto it. Goats often come back along an echo, so the second cell has a step
 // of the other kind, if there is one.
-fn draw_trail_tile(edit frame: Frame, game: Evening, steps: [Step], finishers: [Walk]) {
+fn draw_trail_tile(edit frame: Frame, backdrop: Backdrop, steps: [Step], finishers: [Walk]) {
   first = finishers.last()?.steps.last() else steps[steps.size - 1]
   mark = match finishers {
     [] => "{arrow(first.lure.from)}"
@@ -168,28 +164,25 @@ fn draw_trail_tile(edit frame: Frame, game: Evening, steps: [Step], finishers: [
   }
 
   tile = first.to
-  style = style_on(game, tile, tint_for(first.lure.is_echo).on_map)
+  style = style_on(backdrop, tile, tint_for(first.lure.is_echo).on_map)
   frame.put(2 * tile.x, tile.y, mark, Style { ..style, underline: not finishers.is_empty() })
-  match steps.last_where(step => step.lure.is_echo != first.lure.is_echo)?.lure {
-    some(lure) => frame.put(
-      2 * tile.x + 1,
-      tile.y,
-      arrow(lure.from),
-      style_on(game, tile, tint_for(lure.is_echo).on_map),
-    )
-    none => frame.put(2 * tile.x + 1, tile.y, " ", style)
+  if steps.last_where(step => step.lure.is_echo != first.lure.is_echo)?.lure is some(lure) {
+    other_style = style_on(backdrop, tile, tint_for(lure.is_echo).on_map)
+    frame.put(2 * tile.x + 1, tile.y, arrow(lure.from), other_style)
+  } else {
+    frame.put(2 * tile.x + 1, tile.y, " ", style)
   }
 }
 
-fn draw_goats(edit frame: Frame, game: Evening) {
+fn draw_goats(edit frame: Frame, backdrop: Backdrop, game: Evening) {
   strays = game.herd.strays()
   goat_tiles = strays.map(stray => stray.tile) + full_stalls(game)
-  for tile in goat_tiles { draw_on_tile(edit frame, game, tile, "🐐", white) }
+  for tile in goat_tiles { draw_on_tile(edit frame, backdrop, tile, "🐐", white) }
 
   var taken = goat_tiles + [game.boat]
   for tile, crowd in strays.group_by(stray => stray.tile) {
     place = label_place(tile, strays, taken)
-    draw_label(edit frame, game, place, crowd)
+    draw_label(edit frame, backdrop, place, crowd)
     taken.push(place)
   }
 }
@@ -221,17 +214,13 @@ fn label_place(goat_tile: Tile, strays: [Goat], taken: [Tile]) -> Tile {
 
 // A label has a goat's initial, or the number of goats on its tile, and the way that it, or the
 // last of them, wants to go.
-fn draw_label(edit frame: Frame, game: Evening, place: Tile, crowd: [Goat]) {
+fn draw_label(edit frame: Frame, backdrop: Backdrop, place: Tile, crowd: [Goat]) {
   stray = crowd[crowd.size - 1]
   who = if crowd.size > 1 { "{crowd.size}" } else { "{stray.name.initial}" }
-  match stray.lure() {
-    some(arrival) => draw_on_tile(
-      edit frame,
-      game,
-      place,
-      "{who}{arrow(arrival.from)}",
-      tint_for(arrival.is_echo).on_map,
-    )
-    none => draw_on_tile(edit frame, game, place, "{who} ", white)
+  if stray.lure() is some(lure) {
+    ink = tint_for(lure.is_echo).on_map
+    draw_on_tile(edit frame, backdrop, place, "{who}{arrow(lure.from)}", ink)
+  } else {
+    draw_on_tile(edit frame, backdrop, place, "{who} ", white)
   }
 }

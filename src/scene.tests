@@ -132,13 +132,16 @@ test "wherever the goats go, each one that's out has its initial or its crowd's 
   }
 }
 
+fn first_patch(game: Evening) -> scenery.Patch {
+  backdrop_of(game, :true_color).patch_at(Tile { x: 0, y: 0 })
+}
+
 test "the light that a look costs darkens the land, as if the time had passed" {
   var looked = evening_on("A\n@"), waited = evening_on("A\n@")
   looked.look()
   wait(edit waited, 125)
-  ledge = Tile { x: 0, y: 0 }
-  expect patch_at(looked, ledge) == patch_at(waited, ledge)
-  expect patch_at(looked, ledge) != patch_at(evening_on("A\n@"), ledge)
+  expect first_patch(looked) == first_patch(waited)
+  expect first_patch(looked) != first_patch(evening_on("A\n@"))
 }
 
 fn look_picture(game: Evening, call: Call?, palette: ColorSupport = :true_color) -> Frame {
@@ -314,7 +317,10 @@ test "on any terminal and map, the scenery, a trail and a label show until night
     // A label can be on any tile, even the rock.
     for ink in [direct_color, echo_color, white] {
       var frame = Frame.new((80, 20))
-      for tile in map_tiles() { draw_on_tile(edit frame, game, tile, "A↑", ink) }
+      for tile in map_tiles() {
+        draw_on_tile(edit frame, backdrop_of(game, palette), tile, "A↑", ink)
+      }
+
       expect hidden_marks(on_terminal(frame, palette)) == []
     }
   }
@@ -331,7 +337,8 @@ fn dot_styles(ink: Rgb, palette: ColorSupport) -> List<Style> {
     for glow in 0..=100 {
       var frame = Frame.new((8, 1))
       for x in 0..4 {
-        draw_in_air(edit frame, game, palette, faces.center_of(Tile { x, y: 0 }), "•", ink, glow)
+        dot = Dot { position: faces.center_of(Tile { x, y: 0 }), mark: "•", ink, glow }
+        draw_dot(edit frame, backdrop_of(game, palette), dot)
       }
 
       var terminal = tui.Pane.new(8, 1, 0)

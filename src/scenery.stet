@@ -1,5 +1,6 @@
 // How the land and the water look. A tile is two cells wide, which makes it about square. Each kind
 // of terrain has marks of its own, so that the map can be read without color.
+import colors { ColorSupport }
 import extra/tui { Color }
 import ./fjord { Fjord, Terrain }
 import ./grid { Compass, Tile }
@@ -21,15 +22,25 @@ fn mix(from: Int, to: Int, share: Percent) -> u8 { u8((from * (100 - share) + to
 const night = Rgb(10, 14, 44)
 const stone = Rgb(168, 158, 150)
 const cliff = Rgb(150, 100, 40)
-pub const fence = Rgb(240, 205, 130)
+const fence = Rgb(240, 205, 130)
 
 // Two cells of marks, in `ink` on `paper`.
 pub data Patch { marks: Text, ink: Rgb, paper: Rgb }
 
-// `swell` counts up slowly, and moves the waves. The land stays visible even at a `dusk` of 100.
-pub fn patch_at(fjord: Fjord, tile: Tile, swell: Int, dusk: Percent) -> Patch {
-  Patch { marks, ink, paper } = sunlit_patch(fjord, tile, swell)
-  Patch { marks, ink: ink.mixed(night, dusk * 2 / 5), paper: paper.mixed(night, dusk / 2) }
+// A fjord as it looks at one moment, on one kind of terminal. `swell` counts up slowly, and moves
+// the waves. The land stays visible even at a `dusk` of 100.
+pub data Backdrop { fjord: read Fjord, swell: Int, dusk: Percent, palette: ColorSupport }
+
+pub fn Backdrop.patch_at(self, tile: Tile) -> Patch {
+  Patch { marks, ink, paper } = sunlit_patch(@fjord, tile, @swell)
+
+  // With 16 colors, a fence that's dimmed by the dusk would be rounded to its ground's color.
+  stays_lit = @palette is :ansi16 and @fjord.at(tile) is :pen
+  Patch {
+    marks,
+    ink: if stays_lit { ink } else { ink.mixed(night, @dusk * 2 / 5) },
+    paper: paper.mixed(night, @dusk / 2),
+  }
 }
 
 // The cliff below a ledge is drawn on the tile to its south.

@@ -1,7 +1,7 @@
 const sample = Fjord.new("#◤.=\n..:~\n..:~")
 
-fn sample_patch(x: Int, y: Int, dusk: Percent = 0) -> Patch {
-  patch_at(sample, Tile { x, y }, 0, dusk)
+fn sample_patch(x: Int, y: Int, dusk: Percent = 0, swell: Int = 0) -> Patch {
+  Backdrop { fjord: sample, swell, dusk, palette: :true_color }.patch_at(Tile { x, y })
 }
 
 test "a cliff shows below a ledge, and a ravine is shaded" {
@@ -17,7 +17,5 @@ test "dusk darkens the land" {
 }
 
 test "every patch is two cells wide" {
-  expect tui.display_width(
-    patch_at(sample, Tile { x: each(0..4), y: each(0..3) }, each(0..23), 0).marks
-  ) == 2
+  expect tui.display_width(sample_patch(each(0..4), each(0..3), swell: each(0..23)).marks) == 2
 }
