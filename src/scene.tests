@@ -12,6 +12,12 @@ fn picture(game: Evening, palette: ColorSupport = :true_color) -> Frame {
   frame
 }
 
+fn look_picture(game: Evening, call: Call?, palette: ColorSupport = :true_color) -> Frame {
+  var frame = Frame.new((80, 20))
+  draw(edit frame, game, palette, Forecast(game, call).walks)
+  frame
+}
+
 fn after_shout(level: Int, ticks: Int) -> Evening {
   var game = Evening.new(levels.all[level])
   game.call(:shout)
@@ -21,10 +27,34 @@ fn after_shout(level: Int, ticks: Int) -> Evening {
 
 fn is_braille(char: Char) -> Bool { char is '⠁'..='⣿' }
 
-fn rows_with_calls(game: Evening) -> List<Int> {
-  lines = picture(game).text().lines()
-  List.filled_by(lines.size, row => Int(row)).filter(row => lines[row].char_list().any(is_braille))
+// The run of cells in this row that has the mark, and the column where the mark is.
+fn find_drawn(game: Evening, row: Int, mark: Str) -> (tui.Run, Int)? {
+  frame = picture(game)
+  (before, some(_)) = frame.text().lines()[row].cut_text(mark) else return none
+  (try frame.runs()[row].first_where(run => run.text.contains(mark)), tui.display_width(before))
 }
+
+// The marks on a tile. Each is followed by Y if it's yellow, P if it's pink and _ if it's
+// underlined.
+fn marks_at(frame: Frame, x: Int, y: Int) -> Text {
+  var marks = "", column = 0
+  for run in frame.runs()[y] {
+    for char in run.text.chars {
+      if column / 2 == x and char != ' ' {
+        marks.push_char(char)
+        if run.style.color == direct_color.color() { marks.push('Y') }
+        if run.style.color == echo_color.color() { marks.push('P') }
+        if run.style.underline { marks.push('_') }
+      }
+
+      column += tui.display_width("{char}")
+    }
+  }
+
+  marks
+}
+
+// The boat and the goats
 
 test "the boat and each goat are drawn on their rows" {
   lines = picture(Evening.new(levels.home_water)).text().lines()
@@ -33,14 +63,9 @@ test "the boat and each goat are drawn on their rows" {
   expect lines.sum(line => line.count("🐐")) == 3
 }
 
-test "a call is drawn as an arc that moves away from the boat" {
-  expect rows_with_calls(Evening.new(levels.home_water)).is_empty()
-  expect rows_with_calls(after_shout(0, 6)) == [13]
-  expect rows_with_calls(after_shout(0, 18)) == [7]
-}
-
-test "a goat's label shows where it's going" {
-  expect picture(after_shout(0, 25)).text().contains("A↓")
+test "the boat and a goat are drawn in their columns, at two cells to a tile" {
+  game = Evening.new(levels.home_water)
+  expect find_drawn(game, 16, "🚣")?.1 == 36 and find_drawn(game, 8, "🐐")?.1 == 22
 }
 
 test "a goat that's home is still drawn once" {
@@ -48,27 +73,22 @@ test "a goat that's home is still drawn once" {
   expect game.herd.home == [0] and picture(game).text().count("🐐") == 3
 }
 
-test "the aim is dotted, and leaves the cliffs whole" {
+test "a goat that's home is drawn on the pen's first tile, and not where it came in" {
   var game = Evening.new(levels.home_water)
-  cliffs = picture(game).text().count("▀")
-  aim_at(edit game, 15 * each(1..8))
-  expect picture(game).text().contains("•") and picture(game).text().count("▀") == cliffs
+  game.call(:murmur)
+  wait(edit game, 100)
+  expect game.herd.home == [0] and game.herd.goats[0].tile == Tile { x: 18, y: 11 }
+  expect marks_at(picture(game), 17, 11) == "🐐" and marks_at(picture(game), 18, 11) == "┼┼"
 }
 
-// The run of cells in this row that has the mark, and the column where the mark is.
-fn find_drawn(game: Evening, row: Int, mark: Str) -> (tui.Run, Int)? {
-  frame = picture(game)
-  (before, some(_)) = frame.text().lines()[row].cut_text(mark) else return none
-  (try frame.runs()[row].first_where(run => run.text.contains(mark)), tui.display_width(before))
-}
-
-test "the boat and a goat are drawn in their columns, at two cells to a tile" {
-  game = Evening.new(levels.home_water)
-  expect find_drawn(game, 16, "🚣")?.1 == 36 and find_drawn(game, 8, "🐐")?.1 == 22
-}
+// Labels
 
 test "an arrow points the way that it stands for" {
   expect Compass.all.map(way => arrow(way)).join("") == "↑↗→↘↓↙←↖"
+}
+
+test "a goat's label shows where it's going" {
+  expect picture(after_shout(0, 25)).text().contains("A↓")
 }
 
 test "a goat's label is yellow for a call, and pink for an echo" {
@@ -76,15 +96,6 @@ test "a goat's label is yellow for a call, and pink for an echo" {
   game = after_shout(level, 44)
   row = game.herd.goats[0].tile.y - 1
   expect find_drawn(game, row, label)?.0.style.color == color.color()
-}
-
-test "an arc is yellow until it's reflected, and then pink" {
-  (ticks, color) = each((4, direct_color), (10, echo_color))
-  var game = evening_on("#####\n~~~~~\n~~~~~\n~~~~~\n~~@~~\nA~~~~")
-  game.call(:shout)
-  wait(edit game, ticks)
-  dots = picture(game).runs().flatten().filter(run => run.text.char_list().any(is_braille))
-  expect not dots.is_empty() and dots.all(run => run.style.color == color.color())
 }
 
 test "goats that share a tile are labeled with their number" {
@@ -132,6 +143,37 @@ test "wherever the goats go, each one that's out has its initial or its crowd's 
   }
 }
 
+// The aim and the calls
+
+test "the aim is dotted, and leaves the cliffs whole" {
+  var game = Evening.new(levels.home_water)
+  cliffs = picture(game).text().count("▀")
+  aim_at(edit game, 15 * each(1..8))
+  expect picture(game).text().contains("•") and picture(game).text().count("▀") == cliffs
+}
+
+fn rows_with_calls(game: Evening) -> List<Int> {
+  lines = picture(game).text().lines()
+  List.filled_by(lines.size, row => Int(row)).filter(row => lines[row].char_list().any(is_braille))
+}
+
+test "a call is drawn as an arc that moves away from the boat" {
+  expect rows_with_calls(Evening.new(levels.home_water)).is_empty()
+  expect rows_with_calls(after_shout(0, 6)) == [13]
+  expect rows_with_calls(after_shout(0, 18)) == [7]
+}
+
+test "an arc is yellow until it's reflected, and then pink" {
+  (ticks, color) = each((4, direct_color), (10, echo_color))
+  var game = evening_on("#####\n~~~~~\n~~~~~\n~~~~~\n~~@~~\nA~~~~")
+  game.call(:shout)
+  wait(edit game, ticks)
+  dots = picture(game).runs().flatten().filter(run => run.text.char_list().any(is_braille))
+  expect not dots.is_empty() and dots.all(run => run.style.color == color.color())
+}
+
+// The dusk
+
 fn first_patch(game: Evening) -> scenery.Patch {
   backdrop_of(game, :true_color).patch_at(Tile { x: 0, y: 0 })
 }
@@ -144,31 +186,7 @@ test "the light that a look costs darkens the land, as if the time had passed" {
   expect first_patch(looked) != first_patch(evening_on("A\n@"))
 }
 
-fn look_picture(game: Evening, call: Call?, palette: ColorSupport = :true_color) -> Frame {
-  var frame = Frame.new((80, 20))
-  draw(edit frame, game, palette, Forecast(game, call).walks)
-  frame
-}
-
-// The marks on a tile. Each is followed by Y if it's yellow, P if it's pink and _ if it's
-// underlined.
-fn marks_at(frame: Frame, x: Int, y: Int) -> Text {
-  var marks = "", column = 0
-  for run in frame.runs()[y] {
-    for char in run.text.chars {
-      if column / 2 == x and char != ' ' {
-        marks.push_char(char)
-        if run.style.color == direct_color.color() { marks.push('Y') }
-        if run.style.color == echo_color.color() { marks.push('P') }
-        if run.style.underline { marks.push('_') }
-      }
-
-      column += tui.display_width("{char}")
-    }
-  }
-
-  marks
-}
+// A look's trails
 
 test "a trail is yellow for a call and pink for an echo, and ends in the goat's initial" {
   frame = look_picture(Evening.new(levels.home_water), :shout)
@@ -226,6 +244,10 @@ test "trails change only their own tiles, and never a goat, a label or the boat"
   }
 }
 
+// Colors on each kind of terminal
+
+const palettes: List<ColorSupport> = [:ansi16, :ansi256, :true_color]
+
 // The frame as a terminal with this palette shows it, with each color rounded to one that it has.
 fn on_terminal(frame: Frame, palette: ColorSupport) -> Frame {
   var display = tui.Display.new(tui.Modes { palette }), terminal = tui.Pane.new(80, 20, 0)
@@ -269,8 +291,6 @@ test "with 16 colors, the fence shows at dusk" {
   frame = in_16_colors(game)
   expect frame.text().contains("┼") and not hidden_marks(frame).has('┼')
 }
-
-const palettes: List<ColorSupport> = [:ansi16, :ansi256, :true_color]
 
 // A look takes five seconds of light, so it's a quick way to any part of the evening.
 test "on any terminal, map and hour, all that's drawn differs from its background" (
@@ -359,12 +379,4 @@ test "on any terminal, however faint a dot is, it shows, and no echo has a direc
 
   direct_colors = Set.of(direct.map(style => style.color))
   expect echo.first_where(style => direct_colors.has(style.color)) == none
-}
-
-test "a goat that's home is drawn on the pen's first tile, and not where it came in" {
-  var game = Evening.new(levels.home_water)
-  game.call(:murmur)
-  wait(edit game, 100)
-  expect game.herd.home == [0] and game.herd.goats[0].tile == Tile { x: 18, y: 11 }
-  expect marks_at(picture(game), 17, 11) == "🐐" and marks_at(picture(game), 18, 11) == "┼┼"
 }
