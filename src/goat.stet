@@ -49,20 +49,21 @@ pub spec fn is_made_by(arrival: Arrival, ray: Ray, now: Int) -> Bool {
 }
 
 // `memory` is `earlier`, and then one arrival for each of these rays, in their order.
-pub spec fn is_heard_after(earlier: [Arrival], rays: [Ray], memory: [Arrival], now: Int) -> Bool {
+spec fn is_heard_after(earlier: [Arrival], rays: [Ray], memory: [Arrival], now: Int) -> Bool {
   memory.size == earlier.size + rays.size
     and (every i in 0..earlier.size { memory[i] == earlier[i] })
     and (every i in 0..rays.size { is_made_by(memory[earlier.size + i], rays[i], now) })
 }
 
-// The order matters, since it breaks a tie within a tick.
-pub spec fn has_listened_in_order(before: Goat, memory: [Arrival], rays: [Ray], now: Int) -> Bool {
+// The goat remembers its recent arrivals, then the rays on its tile, and nothing else. The order
+// matters, since it breaks a tie within a tick.
+pub spec fn has_listened(before: Goat, memory: [Arrival], rays: [Ray], now: Int) -> Bool {
   recent = before.memory.filter(arrival => now - arrival.tick < memory_ticks)
   is_heard_after(recent, rays.filter(ray => ray.tile() == before.tile), memory, now)
 }
 
-// What it meets during a step comes after all that it had heard before.
-pub spec fn has_met_in_order(
+// What it meets during a step comes after all that it had heard before, and nothing else is added.
+pub spec fn has_met(
   from: Tile,
   to: Tile,
   heard: [Arrival],
@@ -78,28 +79,9 @@ pub spec fn has_met_in_order(
   )
 }
 
-// The goat remembers just the recent arrivals that it knew before, and the rays that it met on its
-// way to `to`.
-pub spec fn has_listened(before: Goat, to: Tile, memory: [Arrival], rays: [Ray], now: Int) -> Bool {
-  (every arrival in memory {
-    (before.memory.has(arrival) and now - arrival.tick < memory_ticks) or any ray in rays {
-      is_met(ray, before.tile, to) and is_made_by(arrival, ray, now)
-    }
-  })
-    and (every arrival in before.memory {
-      if now - arrival.tick < memory_ticks { memory.has(arrival) }
-    })
-    and (every ray in rays {
-      if is_met(ray, before.tile, to) {
-        any arrival in memory { is_made_by(arrival, ray, now) }
-      }
-    })
-}
-
 pub fn Goat.listen(edit self, rays: [Ray], now: Size) {
   claim @name == old @name and @tile == old @tile and @trail == old @trail
-  claim has_listened(old self, @tile, @memory, rays, now)
-  claim has_listened_in_order(old self, @memory, rays, now)
+  claim has_listened(old self, @memory, rays, now)
 
   @memory.retain(arrival => now - arrival.tick < memory_ticks)
   for ray in rays {
@@ -128,7 +110,6 @@ spec fn is_lure_at(memory: [Arrival], at: Int) -> Bool {
 // Returns the arrival that the goat is following.
 pub fn Goat.lure(self) -> Arrival? {
   claim (result is none) == @memory.is_empty()
-  claim if result is some(chosen) { @memory.has(chosen) and is_strongest(chosen, @memory) }
   claim if result is some(chosen) {
     any at, arrival in @memory { is_lure_at(@memory, at) and arrival == chosen }
   }
@@ -166,20 +147,7 @@ pub fn Goat.walk(edit self, fjord: Fjord, rays: [Ray], now: Size) {
 
   // It adds to its memory just what it meets, and so nothing if it stands.
   claim if @tile == old @tile { @memory == old @memory }
-  claim every arrival in old @memory { @memory.has(arrival) }
-  claim every arrival in @memory {
-    (old @memory).has(arrival) or any ray in rays {
-      is_met(ray, old @tile, @tile) and is_made_by(arrival, ray, now)
-    }
-  }
-
-  claim every ray in rays {
-    if is_met(ray, old @tile, @tile) and ray.tile() != old @tile {
-      any arrival in @memory { is_made_by(arrival, ray, now) }
-    }
-  }
-
-  claim has_met_in_order(old @tile, @tile, old @memory, @memory, rays, now)
+  claim has_met(old @tile, @tile, old @memory, @memory, rays, now)
 
   lure = @lure() else return
   way = lure.from
@@ -189,7 +157,7 @@ pub fn Goat.walk(edit self, fjord: Fjord, rays: [Ray], now: Size) {
   @tile = from.toward(way)
   @trail.push(Step { to: @tile, lure })
   for at, ray in rays {
-    invariant has_met_in_order(from, @tile, old @memory, @memory, rays[..at], now)
+    invariant has_met(from, @tile, old @memory, @memory, rays[..at], now)
 
     if is_stepped_into(ray, from, way) { @hear(ray, now) }
   }

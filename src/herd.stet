@@ -1,9 +1,6 @@
 // All of a fjord's goats, and the count of those that are home.
 import ./fjord { Fjord }
-import ./goat {
-  Arrival, Goat, has_followed, has_listened, has_listened_in_order, has_met_in_order, has_traced,
-  is_made_by,
-}
+import ./goat { Arrival, Goat, has_followed, has_listened, has_met, has_traced, is_made_by }
 import ./sound { Ray }
 
 // Goats listen at every tick, and take a step once in this many.
@@ -53,20 +50,18 @@ pub spec fn has_responded(fjord: Fjord, before: Goat, after: Goat, rays: [Ray], 
   opaque
   if fjord.at(before.tile) is :pen { return after == before }
   after.name == before.name
-    and has_listened(before, after.tile, after.memory, rays, now)
     and if now % stride_ticks == 0 {
       // It chose its step by what it had heard before it moved.
       any heard: List<Arrival> {
-        has_listened(before, before.tile, heard, rays, now)
-          and has_listened_in_order(before, heard, rays, now)
+        has_listened(before, heard, rays, now)
           and has_followed(fjord, before.tile, after.tile, heard)
           and has_traced(before, after, heard)
-          and has_met_in_order(before.tile, after.tile, heard, after.memory, rays, now)
+          and has_met(before.tile, after.tile, heard, after.memory, rays, now)
       }
     } else {
       after.tile == before.tile
         and after.trail == before.trail
-        and has_listened_in_order(before, after.memory, rays, now)
+        and has_listened(before, after.memory, rays, now)
     }
 }
 
