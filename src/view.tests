@@ -2,6 +2,16 @@ import ./app { play_instead }
 import ./evening { Level }
 import ./player { Player }
 
+test "the README's example brings Astrid home, however long the player waits to murmur" {
+  var player = Player.new()
+  player.skip_to(each(0..15))
+  player.press("s", 25)
+  expect player.top_line().contains(" 29  Light")
+  expect player.last_lines(3)[0] == "Astrid ↓ call   Bruse grazes    Clover grazes"
+  player.skip_to(player.app.game.now + 75)
+  expect player.last_lines(3)[0] == "Astrid home     Bruse grazes    Clover grazes"
+}
+
 // The lines above and below the map
 
 test "the screen shows the evening, the voice, the light and the goats, with nothing cut off" {
