@@ -31,7 +31,9 @@ pub data Patch { marks: Text, ink: Rgb, paper: Rgb }
 // the waves. The land stays visible even at a `dusk` of 100.
 pub data Backdrop { fjord: read Fjord, swell: Int, dusk: Percent, palette: ColorSupport }
 
-pub fn Backdrop.patch_at(self, tile: Tile) -> Patch {
+// This is inlined so that the share of the dusk is worked out once for a frame, and not for each
+// tile.
+pub inline fn Backdrop.patch_at(self, tile: Tile) -> Patch {
   Patch { marks, ink, paper } = sunlit_patch(@fjord, tile, @swell)
 
   // With 16 colors, a fence that's dimmed by the dusk would be rounded to its ground's color.
